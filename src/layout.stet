@@ -1,0 +1,36 @@
+// What every page has in common.
+import error
+import markup
+import server/http { Response }
+import server/page
+
+const style: Html = embed "style.html"
+
+pub fn respond(title: Str, content: Html, status: u16 = 200) -> Response {
+  page.html(status, """
+    <!doctype html>
+    <html lang="en">
+    <head>
+    <meta charset="utf-8">
+    <meta name="viewport" content="width=device-width, initial-scale=1">
+    <title>{title} | Fine schedules</title>
+    {style}
+    </head>
+    <body>
+    <header><a href="/">Fine schedules</a></header>
+    <main><h1>{title}</h1>{content}</main>
+    </body>
+    </html>
+    """)
+}
+
+// The page for a failure that no handler has dealt with, including the library's own refusals.
+pub fn error_page(_: http.Request, failure: error.Error) -> Response {
+  title = match failure.status {
+    404 => "Page not found"
+    400..=499 => "That can't be done"
+    else => "Something went wrong"
+  }
+
+  respond(title, "<p>{failure.public_message()}</p>", failure.status)
+}

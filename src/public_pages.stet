@@ -1,0 +1,22 @@
+// The pages that anyone may read.
+import markup
+import server/http { Anyone, Response }
+import server/verbs { Verbs }
+import ./layout
+import ./ordinances { Ordinance }
+
+pub fn add_routes(edit router: http.Router<()>) { router.read("GET /", list_ordinances) }
+
+fn list_ordinances(_: Anyone) -> Response {
+  layout.respond("Ordinances", ordinance_table(ordinances.list()))
+}
+
+fn ordinance_table(listed: [Ordinance]) -> Html {
+  if listed.is_empty() { return "<p>No ordinances have been published yet.</p>" }
+  rows = listed.map(ordinance_row)
+  "<table><thead><tr><th>Code</th><th>Title</th></tr></thead><tbody>{rows}</tbody></table>"
+}
+
+fn ordinance_row(ordinance: Ordinance) -> Html {
+  "<tr><td>{ordinance.code}</td><td>{ordinance.title}</td></tr>"
+}

@@ -1,0 +1,13 @@
+<style>
+  body { margin: 0; font: 1rem/1.5 system-ui, sans-serif; color: #1c2430; background: #fbfaf7; }
+  header { display: flex; flex-wrap: wrap; gap: 1.25rem; align-items: baseline; padding: .8rem 1.25rem; background: #1f3a5f; }
+  header a { color: #fff; text-decoration: none; }
+  header > a:first-child { margin-right: auto; font-weight: 700; }
+  main { max-width: 52rem; margin: 0 auto; padding: .5rem 1.25rem 3rem; }
+  h1 { font-size: 1.7rem; line-height: 1.2; overflow-wrap: anywhere; }
+  h2 { margin-top: 2.25rem; font-size: 1.2rem; }
+  a { color: #1a5296; }
+  table { width: 100%; border-collapse: collapse; }
+  th, td { padding: .5rem .6rem; border-bottom: 1px solid #d9d5ca; text-align: left; vertical-align: top; }
+  thead th { border-bottom: 2px solid #1f3a5f; font-size: .875rem; }
+</style>
