@@ -1,0 +1,84 @@
+// An ordinance's schedules, and the days on which each is in force. A schedule has no end date of
+// its own. It lasts until the next one starts, so two can't overlap or leave a gap.
+import sql { Row }
+import time { Date }
+import ./days { Day, Span }
+import ./money { Cents }
+
+pub data Schedule is Row { effective_on: Date, fine_cents: Cents, cap_cents: Cents? }
+
+pub fn Schedule.first_day(self) -> Day { @effective_on.day_number() }
+
+// What one day costs.
+pub fn Schedule.daily_cents(self) -> Cents {
+  // Nobody pays more than the fine or the cap, and nobody is charged a third amount.
+  claim result <= @fine_cents and if @cap_cents is some(cap) { result <= cap }
+  claim result == @fine_cents or @cap_cents == some(result)
+
+  if @cap_cents is some(cap) { min(@fine_cents, cap) } else { @fine_cents }
+}
+
+// The schedules, oldest first, with no two on one date.
+pub data History { schedules: List<Schedule> }
+  where every i in 1..schedules.size { schedules[i - 1].first_day() < schedules[i].first_day() }
+
+// The spec's words for it: a schedule has taken effect by `day`, and no other has superseded it.
+pub spec fn is_in_force(schedules: [Schedule], schedule: Schedule, day: Int) -> Bool {
+  schedules.has(schedule)
+    and schedule.first_day() <= day
+    and every other in schedules { not (schedule.first_day() < other.first_day() <= day) }
+}
+
+// A schedule, with the days on which it's in force.
+pub data Period { schedule: Schedule, span: Span }
+
+// Returns none for the newest schedule, which is in force until another is added.
+pub fn Period.ends_on(self) -> Date? {
+  if @span.last == days.latest { none } else { Date.from_day_number(@span.last) }
+}
+
+pub fn History.periods(self) -> List<Period> {
+  claim result.map(period => period.schedule) == @schedules
+  claim every period in result {
+    every day: Day {
+      (period.span.first <= day <= period.span.last)
+        == is_in_force(@schedules, period.schedule, day)
+    }
+  }
+
+  // No day has two fines.
+  claim days.are_apart(result.map(period => period.span))
+
+  prove every j in 0..@schedules.size {
+    every i in 0..j { @schedules[i].first_day() < @schedules[j].first_day() }
+  } by {
+    dates_rise(self, i, j)
+  }
+
+  List.filled_by(@schedules.size, at => @period_at(at))
+}
+
+proof fn dates_rise(history: History, earlier: Int, later: Int) {
+  require 0 <= earlier < later < history.schedules.size
+  decreases later
+  claim history.schedules[earlier].first_day() < history.schedules[later].first_day()
+
+  if earlier < later - 1 { dates_rise(history, earlier, later - 1) }
+}
+
+fn History.period_at(self, at: Int) -> Period {
+  schedule = @schedules[at]
+  last = if @schedules.get(at + 1) is some(next) { next.first_day() - 1 } else { days.latest }
+  Period { schedule, span: Span { first: schedule.first_day(), last } }
+}
+
+// Returns the days on which no schedule is in force yet, or none if there's no such day.
+pub fn History.before_first(self) -> Span? {
+  claim every day: Day {
+    (result is some(span) and span.first <= day <= span.last)
+      == every schedule in @schedules { day < schedule.first_day() }
+  }
+
+  last = if @schedules.first() is some(first) { first.first_day() - 1 } else { days.latest }
+  if last < days.earliest { none } else { Span { first: days.earliest, last } }
+}
