@@ -29,6 +29,21 @@ pub spec fn is_in_force(schedules: [Schedule], schedule: Schedule, day: Int) -> 
     and every other in schedules { not (schedule.first_day() < other.first_day() <= day) }
 }
 
+// No day has two fines.
+pub proof fn one_in_force(history: History, day: Int) {
+  claim every one in history.schedules {
+    every other in history.schedules {
+      if is_in_force(history.schedules, one, day) and is_in_force(history.schedules, other, day) {
+        one == other
+      }
+    }
+  }
+
+  prove every j in 0..history.schedules.size {
+    every i in 0..j { history.schedules[i].first_day() < history.schedules[j].first_day() }
+  } by { dates_rise(history, i, j) }
+}
+
 // A schedule, with the days on which it's in force.
 pub data Period { schedule: Schedule, span: Span }
 
@@ -46,7 +61,7 @@ pub fn History.periods(self) -> List<Period> {
     }
   }
 
-  // No day has two fines.
+  // They don't overlap, and are in order.
   claim days.are_apart(result.map(period => period.span))
 
   prove every j in 0..@schedules.size {

@@ -1,0 +1,179 @@
+// Prices a violation by an ordinance's history.
+import ./days { Day, Days, Span, covers, distinct_days }
+import ./history { History, Period, Schedule, is_in_force, one_in_force }
+
+// ## What the spec asks for
+// These go through the calendar a day at a time, and only proofs use them.
+
+spec fn schedule_on(schedules: [Schedule], day: Int) -> Schedule? {
+  claim (result is none) == is_too_early(schedules, day)
+  claim if result is some(schedule) { is_in_force(schedules, schedule, day) }
+
+  last = schedules.last() else return none
+  rival = schedule_on(schedules[..schedules.size - 1], day)
+  if day < last.first_day() { return rival }
+  if rival is some(other) and other.first_day() > last.first_day() { rival } else { some(last) }
+}
+
+spec fn is_too_early(schedules: [Schedule], day: Int) -> Bool {
+  every schedule in schedules { day < schedule.first_day() }
+}
+
+spec fn capped_fine(schedule: Schedule) -> Int {
+  if schedule.cap_cents is some(cap) and cap < schedule.fine_cents {
+    cap
+  } else {
+    schedule.fine_cents
+  }
+}
+
+// The sum, over the distinct days entered before `to`, of the capped fine in force on each.
+spec fn owed(schedules: [Schedule], entered: [Span], to: Int) -> Int {
+  decreases to - days.earliest
+
+  if to <= days.earliest { return 0 }
+  earlier = owed(schedules, entered, to - 1)
+  schedule = schedule_on(schedules, to - 1) else return earlier
+  if covers(entered, to - 1) { earlier + capped_fine(schedule) } else { earlier }
+}
+
+// A line has just the entered days on which its schedule is in force, and charges once for each.
+spec fn is_right(line: Line, schedules: [Schedule], entered: [Span]) -> Bool {
+  line.cents
+      == capped_fine(line.period.schedule)
+        * distinct_days(line.days.spans, days.earliest, days.latest + 1)
+    and every day: Day {
+      covers(line.days.spans, day)
+        == (covers(entered, day) and is_in_force(schedules, line.period.schedule, day))
+    }
+}
+
+// A day is in a line, unless no schedule prices it.
+spec fn is_shown(lines: [Line], schedules: [Schedule], day: Int) -> Bool {
+  is_too_early(schedules, day) or any line in lines { covers(line.days.spans, day) }
+}
+
+// ## The price
+
+// The part of a violation that one schedule prices.
+pub data Line { period: Period, days: Days, cents: Int }
+
+pub data Price {
+  lines: List<Line>,  // one for each schedule that prices a day, oldest first
+  unpriced: Days,     // the days before the first schedule
+  total_cents: Int?,  // none if no day is priced, which mustn't be mistaken for a fine of zero
+}
+
+pub fn price(history: History, entered: [Span]) -> Price {
+  spec schedules = history.schedules
+  claim if result.total_cents is some(total) { total == owed(schedules, entered, days.latest + 1) }
+
+  // The breakdown explains the whole total.
+  claim every line in result.lines { is_right(line, schedules, entered) }
+  claim every day: Day {
+    if covers(entered, day) { is_shown(result.lines, schedules, day) }
+  }
+
+  claim if result.total_cents is some(total) { total == result.lines.sum(line => line.cents) }
+
+  // A day before the first schedule is reported, and such days alone never make a total of zero.
+  claim every day: Day {
+    covers(result.unpriced.spans, day) == (covers(entered, day) and is_too_early(schedules, day))
+  }
+
+  claim (result.total_cents is none) == every day: Day {
+    if covers(entered, day) { is_too_early(schedules, day) }
+  }
+
+  violated = Days.of(entered)
+  var lines = List<Line>()
+  proof nothing_owed(schedules, entered, start_of(schedules, 0))
+  for at, period in history.periods() {
+    invariant every line in lines { is_right(line, schedules, entered) }
+    invariant lines.sum(line => line.cents) == owed(schedules, entered, start_of(schedules, at))
+    invariant every line in lines { not line.days.spans.is_empty() }
+    invariant every day: Day {
+      if day < start_of(schedules, at) and covers(entered, day) { is_shown(lines, schedules, day) }
+    }
+
+    priced = violated.during(period.span)
+    line = Line { period, days: priced, cents: period.schedule.daily_cents() * priced.count() }
+    proof line_adds_up(history, entered, line, days.latest + 1)
+    if not priced.is_empty() { lines.push(line) }
+  }
+
+  prove if lines.first() is some(line) { covers(line.days.spans, line.days.spans[0].first) }
+  total_cents: Int? = if lines.is_empty() { none } else { lines.sum(line => line.cents) }
+  unpriced = if history.before_first() is some(span) { violated.during(span) } else { Days.of([]) }
+  Price { lines, unpriced, total_cents }
+}
+
+spec fn is_one_more(before: History, after: History, added: Schedule) -> Bool {
+  (every schedule in before.schedules { after.schedules.has(schedule) })
+    and every schedule in after.schedules { schedule == added or before.schedules.has(schedule) }
+}
+
+// Adding a schedule changes no total for days before its effective date.
+pub proof fn earlier_totals_stand(
+  before: History,
+  after: History,
+  added: Schedule,
+  entered: [Span],
+) {
+  require is_one_more(before, after, added)
+
+  require every span in entered { span.last < added.first_day() }
+  claim price(after, entered).total_cents == price(before, entered).total_cents
+
+  same_owed(before, after, added, entered, days.latest + 1)
+}
+
+// ## Proofs
+
+proof fn same_owed(before: History, after: History, added: Schedule, entered: [Span], to: Int) {
+  require is_one_more(before, after, added)
+  require every span in entered { span.last < added.first_day() }
+  decreases to - days.earliest
+  claim owed(after.schedules, entered, to) == owed(before.schedules, entered, to)
+
+  if to <= days.earliest { return }
+  same_owed(before, after, added, entered, to - 1)
+  if covers(entered, to - 1) and schedule_on(after.schedules, to - 1) is some(schedule) {
+    prove is_in_force(before.schedules, schedule, to - 1)
+    one_in_force(before, to - 1)
+  }
+}
+
+spec fn start_of(schedules: [Schedule], at: Int) -> Int {
+  if schedules.get(at) is some(schedule) { schedule.first_day() } else { days.latest + 1 }
+}
+
+proof fn nothing_owed(schedules: [Schedule], entered: [Span], to: Int) {
+  require is_too_early(schedules, to - 1)
+  decreases to - days.earliest
+  claim owed(schedules, entered, to) == 0
+
+  if to > days.earliest { nothing_owed(schedules, entered, to - 1) }
+}
+
+// Across a line's period, what's owed grows by the same fine for each of the line's days.
+proof fn line_adds_up(history: History, entered: [Span], line: Line, to: Int) {
+  spec schedules = history.schedules
+  spec span = line.period.span
+
+  require to <= days.latest + 1, is_right(line, schedules, entered)
+  require every day: Day {
+    (span.first <= day <= span.last) == is_in_force(schedules, line.period.schedule, day)
+  }
+
+  decreases to - days.earliest
+
+  claim owed(schedules, entered, max(span.first, min(to, span.last + 1)))
+    == owed(schedules, entered, span.first)
+      + capped_fine(line.period.schedule) * distinct_days(line.days.spans, days.earliest, to)
+
+  if to > days.earliest {
+    line_adds_up(history, entered, line, to - 1)
+    one_in_force(history, to - 1)
+  }
+}
