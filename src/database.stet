@@ -1,5 +1,13 @@
-// The tables.
+// The tables, and how accounts work.
 import server/db
+import server/idempotency_sql
+import server/members
+import server/members_sql
+import server/session_sql
+
+pub const accounts: members_sql.Accounts = members_sql.Accounts {
+  options: members.Options { token_transport: :cookie, lifetime: 12h },
+}
 
 pub type Migrations {}
 
@@ -15,5 +23,8 @@ pub Migrations is db.Schema {
         create unique index ordinance_by_code on ordinance (lower(code))
         """,
     ),
+    members_sql.create_table,
+    session_sql.create_table,
+    idempotency_sql.create_table,
   ]
 }

@@ -40,8 +40,12 @@ pub proof fn one_in_force(history: History, day: Int) {
   }
 
   prove every j in 0..history.schedules.size {
-    every i in 0..j { history.schedules[i].first_day() < history.schedules[j].first_day() }
-  } by { dates_rise(history, i, j) }
+    every i in 0..j {
+      history.schedules[i].first_day() < history.schedules[j].first_day()
+    }
+  } by {
+    dates_rise(history, i, j)
+  }
 }
 
 // A schedule, with the days on which it's in force.

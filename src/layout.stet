@@ -17,7 +17,7 @@ pub fn respond(title: Str, content: Html, status: u16 = 200) -> Response {
     {style}
     </head>
     <body>
-    <header><a href="/">Fine schedules</a></header>
+    <header><a href="/">Fine schedules</a> <a href="/account">For clerks</a></header>
     <main><h1>{title}</h1>{content}</main>
     </body>
     </html>
@@ -25,7 +25,16 @@ pub fn respond(title: Str, content: Html, status: u16 = 200) -> Response {
 }
 
 // The page for a failure that no handler has dealt with, including the library's own refusals.
-pub fn error_page(_: http.Request, failure: error.Error) -> Response {
+pub fn error_page(request: http.Request, failure: error.Error) -> Response {
+  if failure.status == 401 {
+    if request.method == "GET" { return http.redirect("/sign-in") }
+    return respond(
+      "Not signed in",
+      "<p>Nothing was saved. <a href='/sign-in'>Sign in</a>, and try again.</p>",
+      401,
+    )
+  }
+
   title = match failure.status {
     404 => "Page not found"
     400..=499 => "That can't be done"

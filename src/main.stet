@@ -4,20 +4,26 @@
 import cores
 import settings
 import system
-import server/auth
 import server/config
 import server/db { Db }
 import server/http
+import server/members
+import server/members_sql
+import server/session
+import server/session_sql
+import ./accounts
 import ./database
 import ./layout
 import ./public_pages
 
-fn add_routes(edit router: http.Router<()>) {
+fn add_routes(edit router: http.Router<Text>) {
   public_pages.add_routes(edit router)
+  accounts.add_routes(edit router)
   router.health("/healthz", () => true)
 }
 
 // HOSTS lists the names that the server answers to, and DATABASE_URL names the database.
+// ADMIN_NAME and ADMIN_PASSWORD make the first account.
 fn main() {
   system.private_file_modes()
   host = settings.host("HOST") else "127.0.0.1"
@@ -29,10 +35,20 @@ fn main() {
 
   var opened = db.open_from_settings(db.all_serializable())
   opened.migrate<database.Migrations>()
+  with Db = opened {
+    members.add_admin_from_env("ADMIN_NAME", "ADMIN_PASSWORD", database.accounts)
+  }
 
   cores.each(config.core_count(port), _ => {
-    with Db = opened {
-      http.serve(host, port, http_config, auth.no_sign_in, layout.error_page, add_routes)
+    with Db = opened, session.Sessions = session_sql.in_db() {
+      http.serve(
+        host,
+        port,
+        http_config,
+        request => members_sql.identify_caller(request, database.accounts),
+        layout.error_page,
+        add_routes,
+      )
     }
   })
 }

@@ -2,7 +2,7 @@
 import keys { FakeKeys }
 import sql
 import server/db { Schema }
-import server/scenarios { anonymous }
+import server/scenarios { Reply, TestClient, anonymous, as_user, wait }
 import server/test_db
 
 with scenarios
@@ -11,7 +11,16 @@ with scenarios
 with Keys, KeyChecks = FakeKeys.with_keys([("DATABASE_URL", "".bytes)])
 
 fn with_server(inserts: [Sql] = [], scene: fn()) {
-  test_db.run(main, database.Migrations.steps, inserts: inserts, scene)
+  settings = ["ADMIN_NAME=admin", "ADMIN_PASSWORD=admin-password-1"]
+  test_db.run(main, database.Migrations.steps, settings: settings, inserts: inserts, scene)
+}
+
+fn try_sign_in(name: Str, password: Str) -> Reply {
+  anonymous().post("/sign-in", "name={name}&password={password}", :form)
+}
+
+fn signed_in(name: Str) -> TestClient {
+  as_user(name).with_login(try_sign_in(name, "{name}-password-1"))
 }
 
 test "the front page says when there are no ordinances" {
@@ -30,5 +39,35 @@ test "an unknown path gets a page" {
   with_server(() => {
     reply = anonymous().get("/nowhere")
     expect reply.status() == 404 and reply.contains("<h1>Page not found</h1>")
+  })
+}
+
+// ## Accounts
+
+test "a clerk signs in and out" {
+  with_server(() => {
+    expect anonymous().get("/account").header("location") == "/sign-in"
+    clerk = signed_in("admin")
+    expect clerk.get("/account").status() == 200
+    expect clerk.post("/sign-out", "", :form).status() == 303
+    expect clerk.get("/account").header("location") == "/sign-in"
+  })
+}
+
+test "a wrong password shows the form again, with the name" {
+  with_server(() => {
+    reply = try_sign_in("admin", "a-guess")
+    expect reply.status() == 401 and reply.body.contains(`value="admin"`)
+    expect reply.contains("role='alert'") and not reply.contains("set-cookie")
+  })
+}
+
+test "a sign-in lasts for twelve hours" {
+  with_server(() => {
+    clerk = signed_in("admin")
+    wait(11h)
+    expect clerk.get("/account").status() == 200
+    wait(61m)
+    expect clerk.get("/account").status() == 303
   })
 }

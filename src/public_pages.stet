@@ -5,7 +5,7 @@ import server/verbs { Verbs }
 import ./layout
 import ./ordinances { Ordinance }
 
-pub fn add_routes(edit router: http.Router<()>) { router.read("GET /", list_ordinances) }
+pub fn add_routes(edit router: http.Router<Text>) { router.read("GET /", list_ordinances) }
 
 fn list_ordinances(_: Anyone) -> Response {
   layout.respond("Ordinances", ordinance_table(ordinances.list()))
