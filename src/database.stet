@@ -1,5 +1,6 @@
 // The tables, and how accounts work.
 import server/db
+import server/db_rules
 import server/idempotency_sql
 import server/members
 import server/members_sql
@@ -26,5 +27,19 @@ pub Migrations is db.Schema {
     members_sql.create_table,
     session_sql.create_table,
     idempotency_sql.create_table,
+    db.step(
+      "create_schedule",
+      """
+        create table schedule (
+          id bigserial primary key,
+          ordinance_id bigint not null references ordinance,
+          effective_on date not null,
+          fine_cents bigint not null check (fine_cents >= 0),
+          cap_cents bigint check (cap_cents >= 0),
+          constraint one_schedule_per_date unique (ordinance_id, effective_on))
+        """,
+    ),
+    db_rules.on_update("schedule_is_never_edited", "schedule", "false"),
+    db_rules.on_delete("schedule_is_never_removed", "schedule", "false"),
   ]
 }

@@ -1,4 +1,5 @@
 // These tests run the real server beside an empty database, on a simulated network and clock.
+import error
 import keys { FakeKeys }
 import sql
 import server/db { Schema }
@@ -39,6 +40,45 @@ test "an unknown path gets a page" {
   with_server(() => {
     reply = anonymous().get("/nowhere")
     expect reply.status() == 404 and reply.contains("<h1>Page not found</h1>")
+  })
+}
+
+// ## Histories
+
+// Ordinance 1, whose schedules were entered out of order.
+const noise: Sql = """
+  insert into ordinance (code, title) values ('8.04', 'Noise');
+  insert into schedule (ordinance_id, effective_on, fine_cents, cap_cents)
+  values (1, '2026-07-01', 10000, 7500), (1, '2026-01-01', 5000, null)
+  """
+
+// The words of a page, without its tags and with single spaces.
+fn words(page: Reply) -> Text {
+  page.body.split('<').map(piece => piece.cut('>').1 else "").join(" ").words().list().join(" ")
+}
+
+test "an ordinance's page shows when each schedule is in force, newest first" {
+  with_server([noise], () => {
+    expect anonymous().get("/").contains("/ordinances/1")
+    expect words(anonymous().get("/ordinances/1")).contains(
+      "2026-07-01 until superseded $100.00 $75.00 $75.00 2026-01-01 2026-06-30 $50.00 no cap $50.00"
+    )
+    expect anonymous().get(each("/ordinances/2", "/ordinances/noise")).status() == 404
+  })
+}
+
+test "the database refuses to edit, remove or overlap a schedule" {
+  with_server([noise], () => {
+    before = test_db.rows("select * from schedule order by id")
+    with db.Pool = db.new_pool(), Db = test_db.of_scene() {
+      expect db.execute("update schedule set fine_cents = 1") fails error.Error { status: 500, .. }
+      expect db.execute("delete from schedule") fails error.Error { status: 500, .. }
+      expect db.execute(
+        "insert into schedule (ordinance_id, effective_on, fine_cents) values (1, '2026-01-01', 1)"
+      ) fails error.Error { status: 409, .. }
+    }
+
+    expect test_db.rows("select * from schedule order by id") == before
   })
 }
 

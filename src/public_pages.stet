@@ -1,11 +1,16 @@
 // The pages that anyone may read.
 import markup
+import server/db { Tx }
 import server/http { Anyone, Response }
 import server/verbs { Verbs }
+import ./history_view
 import ./layout
 import ./ordinances { Ordinance }
 
-pub fn add_routes(edit router: http.Router<Text>) { router.read("GET /", list_ordinances) }
+pub fn add_routes(edit router: http.Router<Text>) {
+  router.read("GET /", list_ordinances)
+  router.query("GET /ordinances/:id", show_ordinance)
+}
 
 fn list_ordinances(_: Anyone) -> Response {
   layout.respond("Ordinances", ordinance_table(ordinances.list()))
@@ -18,5 +23,11 @@ fn ordinance_table(listed: [Ordinance]) -> Html {
 }
 
 fn ordinance_row(ordinance: Ordinance) -> Html {
-  "<tr><td>{ordinance.code}</td><td>{ordinance.title}</td></tr>"
+  "<tr><td>{ordinance.code}</td><td><a href='/ordinances/{ordinance.id}'>{ordinance.title}</a></td></tr>"
+}
+
+fn show_ordinance(_: Anyone, edit tx: Tx, id: Int) -> Response {
+  ordinance = ordinances.find(edit tx, id)
+  history = ordinances.history_of(edit tx, ordinance)
+  layout.respond(ordinance.name(), "<h2>Schedules</h2>{history_view.render(history)}")
 }

@@ -10,6 +10,9 @@
   table { width: 100%; border-collapse: collapse; }
   th, td { padding: .5rem .6rem; border-bottom: 1px solid #d9d5ca; text-align: left; vertical-align: top; }
   thead th { border-bottom: 2px solid #1f3a5f; font-size: .875rem; }
+  .wide { overflow-x: auto; }
+  .amount { text-align: right; white-space: nowrap; font-variant-numeric: tabular-nums; }
+  .hint { color: #545c69; font-size: .9rem; font-weight: 400; }
   label { display: block; margin: 1rem 0; font-weight: 600; }
   input, textarea { display: block; box-sizing: border-box; width: 100%; max-width: 26rem; margin-top: .25rem; padding: .45rem; border: 1px solid #7c8494; border-radius: 4px; font: inherit; font-weight: 400; }
   button { padding: .5rem 1.1rem; border: 0; border-radius: 4px; background: #1f3a5f; color: #fff; font: inherit; cursor: pointer; }
