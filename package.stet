@@ -5,6 +5,6 @@ limits src/main.stet
   may listen on ($HOST or 127.0.0.1):($PORT or 8080)
   may connect to $DATABASE_URL
 
-  // One module reads and writes the ordinances' tables.
-  only src/ordinances may use server/tables
-  nobody may use db.unchecked
+  // One module reads and writes the ordinances' tables. The key of a group that has no owner counts
+  // as db.unchecked.
+  only src/ordinances may use server/tables, db.unchecked

@@ -1,5 +1,6 @@
 // The tables, and how accounts work.
 import server/db
+import server/db_group
 import server/db_rules
 import server/idempotency_sql
 import server/members
@@ -41,5 +42,6 @@ pub Migrations is db.Schema {
     ),
     db_rules.on_update("schedule_is_never_edited", "schedule", "false"),
     db_rules.on_delete("schedule_is_never_removed", "schedule", "false"),
+    db_group.create_table,
   ]
 }

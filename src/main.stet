@@ -14,10 +14,17 @@ import server/session_sql
 import ./accounts
 import ./database
 import ./layout
+import ./ordinance_forms
+import ./ordinances
 import ./public_pages
 
+// Apart from the library's own, every write is a clerk's, and keeps the rules in ordinances.stet.
+claim never uses Db.write except [ordinances.update]
+
 fn add_routes(edit router: http.Router<Text>) {
+  router.ignore_idempotency_keys()  // Forms don't send them, and unique keys refuse a repeat.
   public_pages.add_routes(edit router)
+  ordinance_forms.add_routes(edit router)
   accounts.add_routes(edit router)
   router.health("/healthz", () => true)
 }

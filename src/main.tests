@@ -2,6 +2,7 @@
 import error
 import keys { FakeKeys }
 import sql
+import tasks
 import server/db { Schema }
 import server/scenarios { Reply, TestClient, anonymous, as_user, wait }
 import server/test_db
@@ -79,6 +80,47 @@ test "the database refuses to edit, remove or overlap a schedule" {
     }
 
     expect test_db.rows("select * from schedule order by id") == before
+  })
+}
+
+// ## Ordinances
+
+test "a clerk adds an ordinance, and corrects its name without touching its schedules" {
+  with_server([noise], () => {
+    clerk = signed_in("admin")
+    expect clerk.get("/").contains("/ordinances/new")
+    expect not anonymous().get("/").contains("/ordinances/new")
+    added = clerk.post("/ordinances", "code=+10.1+&title=Weeds", :form)
+    expect added.header("location") == "/ordinances/2"
+
+    expect clerk.get("/ordinances/1/edit").body.contains(`value="Noise"`)
+    expect clerk.post("/ordinances/1", "code=8.04&title=Loud+noise", :form).status() == 303
+    expect words(anonymous().get("/")).contains("8.04 Loud noise 10.1 Weeds")
+    expect anonymous().get("/ordinances/1").contains("$75.00")
+    expect clerk.post("/ordinances/9", "code=9&title=Nothing", :form).status() == 404
+  })
+}
+
+test "a bad name is refused, and the form keeps what was typed" {
+  with_server(() => {
+    clerk = signed_in("admin")
+    for code in ["", "+", "a%00b", "a%0Ab", "9".repeat(101)] {
+      reply = clerk.post("/ordinances", "code={code}&title=Weeds", :form)
+      expect reply.status() == 400 and reply.body.contains(`value="Weeds"`)
+    }
+
+    expect clerk.post("/ordinances", "code=1&title={"t".repeat(501)}", :form).status() == 400
+    expect test_db.rows("select * from ordinance").is_empty()
+  })
+}
+
+test "two ordinances never share a code, even if they're added at once" {
+  with_server([noise], () => {
+    (clerk, codes) = (signed_in("admin"), ["A-1", "a-1"])
+    replies = tasks.map_index(2, i => clerk.post("/ordinances", "code={codes[i]}&title=T", :form))
+    expect replies.map(reply => reply.status()).sorted() == [303, 409]
+    expect replies.any(reply => reply.contains("Another ordinance has that code."))
+    expect clerk.post("/ordinances/1", "code=A-1&title=Noise", :form).status() == 409
   })
 }
 

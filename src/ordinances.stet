@@ -2,7 +2,9 @@
 import error
 import sql { Row }
 import server/db { Tx }
+import server/db_group
 import server/tables
+import ./accounts { Clerk }
 import ./history { History, Schedule }
 
 // `code` is how the town cites it, such as "8.04.010".
@@ -41,5 +43,69 @@ pub fn history_of(edit tx: Tx, ordinance: Ordinance) -> History {
     schedules: tx.all<Schedule>(
       "select * from {Schedules.rows()} where ordinance_id = {ordinance.id} order by effective_on"
     ),
+  }
+}
+
+// ## Changes
+
+// What a clerk calls an ordinance.
+pub data Heading is Row { code: Text, title: Text }
+
+// An ordinance and its schedules, which are changed together under one lock.
+data Group { heading: Heading? = none, schedules: Map<Int, Schedule> = Map() }
+
+fn Group.tables(edit self, edit group: db_group.Tables) {
+  group.row("ordinance (id)", edit @heading)
+  group.rows("schedule (ordinance_id, id)", edit @schedules)
+}
+
+fn Group.has_no_overlap(self) -> Bool {
+  @schedules.all((id, schedule) => {
+    @schedules.all(
+      (other_id, other) => id == other_id or schedule.effective_on != other.effective_on
+    )
+  })
+}
+
+// Every change goes through here, so these are proved of each one, including any that's added.
+fn keep_rules(edit group: Group, change: pure fn(edit Group) fails error.Error) {
+  claim if succeeds and (old group).has_no_overlap() { group.has_no_overlap() }
+
+  // A published schedule is never edited or removed.
+  claim every id: Int {
+    if succeeds and (old group).schedules.get(id) is some(published) {
+      group.schedules.get(id) == some(published)
+    }
+  }
+
+  change(edit group)
+}
+
+// Only the server library can make a Clerk, and only for a request that's signed in.
+pub fn update(edit tx: Tx, _: Clerk, id: Int, change: pure fn(edit Group) fails error.Error) {
+  key = db_group.key(["{id}"])
+  _ = db_group.update(edit tx, key, Group {}, Group.tables, Group.has_no_overlap, group => {
+    keep_rules(edit group, change)
+  })
+}
+
+// Returns the new ordinance's id.
+pub fn add(edit tx: Tx, clerk: Clerk, heading: Heading) -> Int {
+  id = db_group.next_id(edit tx, "ordinance (id)")
+  check_code_is_free(edit tx, id, heading.code)
+  update(edit tx, clerk, id, group => group.heading = heading)
+  id
+}
+
+pub fn rename(edit tx: Tx, clerk: Clerk, ordinance: Ordinance, heading: Heading) {
+  check_code_is_free(edit tx, ordinance.id, heading.code)
+  update(edit tx, clerk, ordinance.id, group => group.heading = heading)
+}
+
+// A unique index enforces this too, but its refusal doesn't say what to mend.
+fn check_code_is_free(edit tx: Tx, id: Int, code: Str) {
+  holder = tx.one<Int>("select id from {Ordinances.rows()} where lower(code) = lower({code})")
+  if holder is some(other) and other != id {
+    fail error.conflict("Another ordinance has that code.")
   }
 }

@@ -1,7 +1,7 @@
 // The pages that anyone may read.
 import markup
 import server/db { Tx }
-import server/http { Anyone, Response }
+import server/http { IfSignedIn, Response }
 import server/verbs { Verbs }
 import ./history_view
 import ./layout
@@ -12,8 +12,13 @@ pub fn add_routes(edit router: http.Router<Text>) {
   router.query("GET /ordinances/:id", show_ordinance)
 }
 
-fn list_ordinances(_: Anyone) -> Response {
-  layout.respond("Ordinances", ordinance_table(ordinances.list()))
+fn list_ordinances(visitor: IfSignedIn<Text>) -> Response {
+  tools = for_clerks(visitor, "<a href='/ordinances/new'>Add an ordinance</a>")
+  layout.respond("Ordinances", "{tools}{ordinance_table(ordinances.list())}")
+}
+
+fn for_clerks(visitor: IfSignedIn<Text>, links: Html) -> Html {
+  if visitor.caller is none { "" } else { "<nav class='tools'>{links}</nav>" }
 }
 
 fn ordinance_table(listed: [Ordinance]) -> Html {
@@ -26,8 +31,9 @@ fn ordinance_row(ordinance: Ordinance) -> Html {
   "<tr><td>{ordinance.code}</td><td><a href='/ordinances/{ordinance.id}'>{ordinance.title}</a></td></tr>"
 }
 
-fn show_ordinance(_: Anyone, edit tx: Tx, id: Int) -> Response {
+fn show_ordinance(visitor: IfSignedIn<Text>, edit tx: Tx, id: Int) -> Response {
   ordinance = ordinances.find(edit tx, id)
   history = ordinances.history_of(edit tx, ordinance)
-  layout.respond(ordinance.name(), "<h2>Schedules</h2>{history_view.render(history)}")
+  tools = for_clerks(visitor, "<a href='/ordinances/{id}/edit'>Correct its name</a>")
+  layout.respond(ordinance.name(), "{tools}<h2>Schedules</h2>{history_view.render(history)}")
 }

@@ -1,0 +1,74 @@
+// The pages where a clerk adds an ordinance, or corrects its code and title.
+import error
+import unicode
+import server/db { Tx }
+import server/http { Response }
+import server/verbs { Verbs }
+import ./accounts { Clerk }
+import ./forms
+import ./layout
+import ./ordinances { Heading }
+
+pub fn add_routes(edit router: http.Router<Text>) {
+  router.read("GET /ordinances/new", (_: Clerk) => form_page(none, HeadingForm {}))
+  router.change("POST /ordinances", add)
+  router.query("GET /ordinances/:id/edit", edit_page)
+  router.change("POST /ordinances/:id", rename)
+}
+
+data HeadingForm is http.Form { code: Text = "", title: Text = "" }
+
+fn HeadingForm.read(self) -> Heading {
+  Heading {
+    code: read_line(@code, 100)
+      else fail error.bad_request("Enter a code of up to 100 characters, on one line."),
+    title: read_line(@title, 500)
+      else fail error.bad_request("Enter a title of up to 500 characters, on one line."),
+  }
+}
+
+fn read_line(typed: Str, max_chars: Int) -> Text? {
+  line = unicode.trim(typed)
+  if line.char_list().any(char => char.is_unsafe_to_print()) { return none }
+  if 1 <= line.char_count() <= max_chars { line } else { none }
+}
+
+// `id` is none for a new ordinance.
+fn form_page(id: Int?, form: HeadingForm, problem: Str? = none, status: u16 = 200) -> Response {
+  title = if id is none { "Add an ordinance" } else { "Correct an ordinance's name" }
+  action: Href = if id is some(known) { "/ordinances/{known}" } else { "/ordinances" }
+  layout.respond(
+    title,
+    """
+      {forms.alert(problem)}
+      <form method="post" action="{action}">
+      <label>Code <span class="hint">such as 8.04.010</span> <input name="code" value="{form.code}" required></label>
+      <label>Title <input name="title" value="{form.title}" required></label>
+      <button>Save</button>
+      </form>
+      """,
+    status,
+  )
+}
+
+fn add(clerk: Clerk, edit tx: Tx, form: HeadingForm) -> Response {
+  id = ordinances.add(edit tx, clerk, form.read()) catch failure {
+    return form_page(none, form, forms.refusal(failure), failure.status)
+  }
+
+  http.redirect("/ordinances/{id}")
+}
+
+fn edit_page(_: Clerk, edit tx: Tx, id: Int) -> Response {
+  ordinance = ordinances.find(edit tx, id)
+  form_page(id, HeadingForm { code: ordinance.code, title: ordinance.title })
+}
+
+fn rename(clerk: Clerk, edit tx: Tx, id: Int, form: HeadingForm) -> Response {
+  ordinance = ordinances.find(edit tx, id)
+  ordinances.rename(edit tx, clerk, ordinance, form.read()) catch failure {
+    return form_page(id, form, forms.refusal(failure), failure.status)
+  }
+
+  http.redirect("/ordinances/{id}")
+}
