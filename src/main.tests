@@ -124,6 +124,85 @@ test "two ordinances never share a code, even if they're added at once" {
   })
 }
 
+// ## Publishing
+
+fn publish(clerk: TestClient, effective_on: Str, fine: Str, cap: Str = "") -> Reply {
+  clerk.post("/ordinances/1/schedules", "effective_on={effective_on}&fine={fine}&cap={cap}", :form)
+}
+
+fn stored_schedules() -> Int { test_db.rows("select id from schedule").size }
+
+test "a new schedule supersedes the one before it from its date" {
+  with_server([noise], () => {
+    clerk = signed_in("admin")
+    expect clerk.get("/ordinances/1/schedules/new").status() == 200
+    expect publish(clerk, "2027-01-01", "120.5", "200").header("location") == "/ordinances/1"
+    expect words(anonymous().get("/ordinances/1"))
+      .contains("2027-01-01 until superseded $120.50 $200.00 $120.50 2026-07-01 2026-12-31 $100.00")
+  })
+}
+
+test "a schedule that's dated far ahead doesn't block earlier ones" {
+  with_server([noise], () => {
+    clerk = signed_in("admin")
+    for date in ["9999-12-31", "2027-01-01", "0001-01-01"] {
+      expect publish(clerk, date, "1").status() == 303
+    }
+
+    shown = words(anonymous().get("/ordinances/1"))
+    expect shown.contains("2027-01-01 9999-12-30") and shown.contains("0001-01-01 2025-12-31")
+  })
+}
+
+test "a bad schedule is refused, and so is a second one for a date" {
+  with_server([noise], () => {
+    clerk = signed_in("admin")
+    expect publish(clerk, "2027-02-29", "1").contains("Enter the effective date")
+    expect publish(clerk, "0000-01-01", "1").contains("Enter the effective date")
+    expect publish(clerk, "2027-01-01", "").contains("Enter the fine")
+    expect publish(clerk, "2027-01-01", "1", "-1").contains("Enter the cap")
+    taken = publish(clerk, "2026-07-01", "33")
+    expect taken.status() == 409 and taken.body.contains(`value="33"`)
+    expect clerk.post("/ordinances/2/schedules", "effective_on=2027-01-01&fine=1", :form).status()
+      == 404
+    expect stored_schedules() == 2
+  })
+}
+
+test "when schedules are published at once, each date gets exactly one" {
+  with_server([noise], () => {
+    (clerk, dates) = (signed_in("admin"), ["2027-01-01", "2027-02-01"])
+    statuses = tasks.map_index(4, i => publish(clerk, dates[i % 2], "{i}").status())
+    expect statuses.sorted() == [303, 303, 409, 409] and stored_schedules() == 4
+  })
+}
+
+test "a form that's sent again after a fault publishes once" {
+  with_server([noise], () => {
+    clerk = signed_in("admin")
+    first = simulate(only: [:lost_reply], () => publish(clerk, "2027-01-01", "1"))
+    was_saved = stored_schedules() == 3
+    if first.end is :status(303) { expect was_saved }
+    expect publish(clerk, "2027-01-01", "1").status() == if was_saved { 409 } else { 303 }
+    expect stored_schedules() == 3
+  })
+}
+
+test "nobody but a signed-in clerk changes anything" {
+  with_server([noise], () => {
+    var browser = anonymous().with_cookies()
+    _ = browser.post("/sign-in", "name=admin&password=admin-password-1")
+    expect browser.get("/account").contains("Sign out")
+    body = "code=1&title=Forged&effective_on=2027-01-01&fine=1"
+    for path in ["/ordinances", "/ordinances/1", "/ordinances/1/schedules"] {
+      expect anonymous().post(path, body, :form).status() == 401
+      expect browser.post_cross_site(path, body).status() == 403
+    }
+
+    expect stored_schedules() == 2 and not anonymous().get("/").contains("Forged")
+  })
+}
+
 // ## Accounts
 
 test "a clerk signs in and out" {

@@ -8,3 +8,17 @@ type Dollars = Decimal(2)
 pub fn show(cents: Int) -> Text { "${Dollars.units(cents).text().with_commas()}" }
 
 expect show(0) == "$0.00" and show(5) == "$0.05" and show(123_456_789) == "$1,234,567.89"
+
+// Reads an amount such as 50, 50.5 or $50.50. It takes no commas, since 1,500 means different
+// amounts to different people.
+pub fn read(typed: Str) -> Cents? {
+  number = typed.trim().trim_prefix("$")
+  if not number.bytes.all(byte => byte.is_digit() or byte == '.') { return none }
+  Cents.of((try Dollars.read(number)).units)
+}
+
+expect read("50") == 5000 and read(" $50.5 ") == 5050 and read("0") == 0
+expect read("1000000000.00") == 100_000_000_000
+
+expect read(each("", ".", "-1", "1,500", "1e3", "0.005", "1.2.3", "1000000000.01", "9".repeat(30)))
+  is none

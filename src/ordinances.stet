@@ -1,5 +1,6 @@
 // The ordinances and their schedules as they're stored. No other module can name their tables.
 import error
+import maps
 import sql { Row }
 import server/db { Tx }
 import server/db_group
@@ -108,4 +109,27 @@ fn check_code_is_free(edit tx: Tx, id: Int, code: Str) {
   if holder is some(other) and other != id {
     fail error.conflict("Another ordinance has that code.")
   }
+}
+
+pub fn publish(edit tx: Tx, clerk: Clerk, ordinance: Ordinance, schedule: Schedule) {
+  update(edit tx, clerk, ordinance.id, group => group.add_schedule(schedule))
+}
+
+fn Group.add_schedule(edit self, schedule: Schedule) {
+  claim fails == (old @schedules).any((_, other) => other.effective_on == schedule.effective_on)
+
+  // It adds this schedule, and no other.
+  claim if succeeds { @schedules.size == (old @schedules).size + 1 }
+  claim if succeeds {
+    every id, kept in @schedules { (old @schedules).has(id) or kept == schedule }
+  }
+
+  if @schedules.any((_, other) => other.effective_on == schedule.effective_on) { fail date_taken() }
+  maps.add(edit @schedules, schedule)
+}
+
+fn date_taken() -> error.Error {
+  error.conflict(
+    "A schedule already takes effect on that date, and a published one can't be changed. Supersede it from a later date."
+  )
 }

@@ -34,6 +34,9 @@ fn ordinance_row(ordinance: Ordinance) -> Html {
 fn show_ordinance(visitor: IfSignedIn<Text>, edit tx: Tx, id: Int) -> Response {
   ordinance = ordinances.find(edit tx, id)
   history = ordinances.history_of(edit tx, ordinance)
-  tools = for_clerks(visitor, "<a href='/ordinances/{id}/edit'>Correct its name</a>")
+  tools = for_clerks(visitor, """
+    <a href="/ordinances/{id}/schedules/new">Add a schedule</a>
+    <a href="/ordinances/{id}/edit">Correct its name</a>
+    """)
   layout.respond(ordinance.name(), "{tools}<h2>Schedules</h2>{history_view.render(history)}")
 }
