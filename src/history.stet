@@ -22,6 +22,12 @@ pub fn Schedule.daily_cents(self) -> Cents {
 pub data History { schedules: List<Schedule> }
   where every i in 1..schedules.size { schedules[i - 1].first_day() < schedules[i].first_day() }
 
+// Returns the history as it would be with one more schedule, or none if its date is taken.
+pub fn History.plus(self, added: Schedule) -> History? {
+  if @schedules.any(schedule => schedule.effective_on == added.effective_on) { return none }
+  History { schedules: (@schedules + [added]).sorted_by(schedule => schedule.first_day()) }
+}
+
 // The spec's words for it: a schedule has taken effect by `day`, and no other has superseded it.
 pub spec fn is_in_force(schedules: [Schedule], schedule: Schedule, day: Int) -> Bool {
   schedules.has(schedule)

@@ -127,7 +127,8 @@ test "two ordinances never share a code, even if they're added at once" {
 // ## Publishing
 
 fn publish(clerk: TestClient, effective_on: Str, fine: Str, cap: Str = "") -> Reply {
-  clerk.post("/ordinances/1/schedules", "effective_on={effective_on}&fine={fine}&cap={cap}", :form)
+  body = "effective_on={effective_on}&fine={fine}&cap={cap}&step=publish"
+  clerk.post("/ordinances/1/schedules", body, :form)
 }
 
 fn stored_schedules() -> Int { test_db.rows("select id from schedule").size }
@@ -139,6 +140,24 @@ test "a new schedule supersedes the one before it from its date" {
     expect publish(clerk, "2027-01-01", "120.5", "200").header("location") == "/ordinances/1"
     expect words(anonymous().get("/ordinances/1"))
       .contains("2027-01-01 until superseded $120.50 $200.00 $120.50 2026-07-01 2026-12-31 $100.00")
+  })
+}
+
+test "a review shows the history as it will be, and saves nothing" {
+  with_server([noise], () => {
+    (clerk, path) = (signed_in("admin"), "/ordinances/1/schedules")
+    body = "effective_on=2026-03-01&fine=90&cap=60"
+    review = clerk.post(path, body, :form)
+    expect words(review).contains("From 2026-03-01, each day will cost $60.00")
+    expect words(review)
+      .contains("2026-03-01 2026-06-30 $90.00 $60.00 $60.00 2026-01-01 2026-02-28")
+    for field in [`"effective_on" value="2026-03-01"`, `"fine" value="90"`, `"cap" value="60"`] {
+      expect review.body.contains(field)
+    }
+
+    expect clerk.post(path, "{body}&step=revise", :form).contains("<button>Review</button>")
+    expect clerk.post(path, "effective_on=2026-01-01&fine=1", :form).status() == 409
+    expect stored_schedules() == 2
   })
 }
 
@@ -193,7 +212,7 @@ test "nobody but a signed-in clerk changes anything" {
     var browser = anonymous().with_cookies()
     _ = browser.post("/sign-in", "name=admin&password=admin-password-1")
     expect browser.get("/account").contains("Sign out")
-    body = "code=1&title=Forged&effective_on=2027-01-01&fine=1"
+    body = "code=1&title=Forged&effective_on=2027-01-01&fine=1&step=publish"
     for path in ["/ordinances", "/ordinances/1", "/ordinances/1/schedules"] {
       expect anonymous().post(path, body, :form).status() == 401
       expect browser.post_cross_site(path, body).status() == 403

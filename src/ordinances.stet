@@ -128,7 +128,7 @@ fn Group.add_schedule(edit self, schedule: Schedule) {
   maps.add(edit @schedules, schedule)
 }
 
-fn date_taken() -> error.Error {
+pub fn date_taken() -> error.Error {
   error.conflict(
     "A schedule already takes effect on that date, and a published one can't be changed. Supersede it from a later date."
   )

@@ -70,8 +70,7 @@ test "the price is that of a model which looks up each day" (
 }
 
 test "a schedule that's added between two changes only the days from its date to the next" {
-  added = schedule("2026-03-01", 1)
-  after = History { schedules: (noise().schedules + [added]).sorted_by(each => each.effective_on) }
+  after = noise().plus(schedule("2026-03-01", 1)) else panic("that date is free")
   expect price(after, [span("2026-02-27", "2026-02-28")]).total_cents == 10_000
   expect price(after, [span("2026-06-30", "2026-07-01")]).total_cents == 7501
 }

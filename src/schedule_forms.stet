@@ -1,4 +1,4 @@
-// The pages where a clerk publishes a schedule.
+// The pages where a clerk publishes a schedule. That can't be undone, so they review it first.
 import error
 import time { Date }
 import server/db { Tx }
@@ -6,7 +6,8 @@ import server/http { Response }
 import server/verbs { Verbs }
 import ./accounts { Clerk }
 import ./forms
-import ./history { Schedule }
+import ./history { History, Schedule }
+import ./history_view
 import ./layout
 import ./money { Cents }
 import ./ordinances { Ordinance }
@@ -16,7 +17,14 @@ pub fn add_routes(edit router: http.Router<Text>) {
   router.change("POST /ordinances/:id/schedules", submit)
 }
 
-data ScheduleForm is http.Form { effective_on: Text = "", fine: Text = "", cap: Text = "" }
+type Step = revise | review | publish
+
+data ScheduleForm is http.Form {
+  effective_on: Text = "",
+  fine: Text = "",
+  cap: Text = "",
+  step: Step = :review,
+}
 
 fn ScheduleForm.read(self) -> Schedule {
   Schedule {
@@ -53,7 +61,7 @@ fn form_page(
       <label>Effective date <input name="effective_on" type="date" value="{form.effective_on}" required></label>
       <label>Fine per day <span class="hint">in dollars</span> <input name="fine" inputmode="decimal" value="{form.fine}" required></label>
       <label>Cap per day <span class="hint">in dollars, if there is one</span> <input name="cap" inputmode="decimal" value="{form.cap}"></label>
-      <button>Publish</button>
+      <button>Review</button>
       </form>
       """,
     status,
@@ -66,9 +74,41 @@ fn new_schedule(_: Clerk, edit tx: Tx, id: Int) -> Response {
 
 fn submit(clerk: Clerk, edit tx: Tx, id: Int, form: ScheduleForm) -> Response {
   ordinance = ordinances.find(edit tx, id)
-  ordinances.publish(edit tx, clerk, ordinance, form.read()) catch failure {
-    return form_page(ordinance, form, forms.refusal(failure), failure.status)
+  take_step(edit tx, clerk, ordinance, form) catch failure {
+    form_page(ordinance, form, forms.refusal(failure), failure.status)
   }
+}
 
-  http.redirect("/ordinances/{id}")
+fn take_step(edit tx: Tx, clerk: Clerk, ordinance: Ordinance, form: ScheduleForm) -> Response {
+  match form.step {
+    :revise => form_page(ordinance, form)
+    :review => review_page(ordinance, ordinances.history_of(edit tx, ordinance), form)
+    :publish => {
+      ordinances.publish(edit tx, clerk, ordinance, form.read())
+      http.redirect("/ordinances/{ordinance.id}")
+    }
+  }
+}
+
+fn review_page(ordinance: Ordinance, history: History, form: ScheduleForm) -> Response {
+  schedule = form.read()
+  proposed = history.plus(schedule) else fail ordinances.date_taken()
+  layout.respond(
+    "Review the schedule",
+    """
+      <p>For <a href="/ordinances/{ordinance.id}">{ordinance.name()}</a></p>
+      <p class="alert">From {schedule.effective_on.text()}, each day will cost
+      <strong>{money.show(schedule.daily_cents())}</strong>.
+      Once it's published, a schedule can't be edited or removed.</p>
+      <h2>The history as it will be</h2>
+      {history_view.render(proposed)}
+      <form method="post" action="/ordinances/{ordinance.id}/schedules">
+      <input type="hidden" name="effective_on" value="{form.effective_on}">
+      <input type="hidden" name="fine" value="{form.fine}">
+      <input type="hidden" name="cap" value="{form.cap}">
+      <button name="step" value="publish">Publish</button>
+      <button name="step" value="revise" class="quiet">Change it first</button>
+      </form>
+      """,
+  )
 }

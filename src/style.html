@@ -17,5 +17,6 @@
   label { display: block; margin: 1rem 0; font-weight: 600; }
   input, textarea { display: block; box-sizing: border-box; width: 100%; max-width: 26rem; margin-top: .25rem; padding: .45rem; border: 1px solid #7c8494; border-radius: 4px; font: inherit; font-weight: 400; }
   button { padding: .5rem 1.1rem; border: 0; border-radius: 4px; background: #1f3a5f; color: #fff; font: inherit; cursor: pointer; }
+  button.quiet { background: #e8edf4; color: #1f3a5f; }
   .alert { padding: .6rem .9rem; border-left: 4px solid #b3541e; background: #fdeee2; overflow-wrap: anywhere; }
 </style>
