@@ -27,4 +27,4 @@ fn row(period: Period) -> Html {
     """
 }
 
-pub fn show_cap(cap: Cents?) -> Text { cap.map(cents => money.show(cents)) else "no cap" }
+fn show_cap(cap: Cents?) -> Text { cap.map(cents => money.show(cents)) else "no cap" }

@@ -222,6 +222,56 @@ test "nobody but a signed-in clerk changes anything" {
   })
 }
 
+// ## The calculator
+
+fn calculate(typed: Str) -> Reply {
+  anonymous().get("/ordinances/1?days={typed.percent_encode()}")
+}
+
+test "the page breaks a total down by schedule, and counts a day once" {
+  with_server([noise], () => {
+    shown = words(calculate("2026-06-28 to 2026-07-02\r\n2026-07-01\r\n2026-02-01"))
+    expect shown.contains("2026-01-01 2026-02-01, 2026-06-28 to 2026-06-30 4 $50.00 $200.00")
+    expect shown.contains("2026-07-01 to 2026-07-02 2 $75.00 capped from $100.00 $150.00")
+    expect shown.ends_with("Total 6 $350.00") and not shown.contains("Not priced")
+  })
+}
+
+test "the page reports days before the first schedule, and never totals them as zero" {
+  with_server([noise], () => {
+    partly = words(calculate("2025-12-30 to 2026-01-01"))
+    expect partly.contains(
+      "Not priced: 2 days. No schedule was in force on 2025-12-30 to 2025-12-31."
+    )
+    expect partly.ends_with("Total for the priced days only 1 $50.00")
+
+    wholly = words(calculate("2025-12-31"))
+    expect wholly.contains("Not priced: 1 day.") and wholly.contains("There's no total")
+    expect not wholly.contains("$0.00")
+  })
+}
+
+test "a bad entry is named, and nothing is priced" {
+  with_server([noise], () => {
+    reply = calculate("2026-02-01\n</textarea><b>")
+    expect reply.status() == 400 and reply.body.contains("“&lt;/textarea&gt;&lt;b&gt;”")
+    expect not reply.body.contains("<b>") and not reply.contains("Total")
+    expect calculate("").status() == 200 and not calculate("").contains("no total")
+  })
+}
+
+test "publishing a schedule changes totals from its date, and none before" {
+  with_server([noise], () => {
+    (earlier, across) = ("2025-12-01 to 2026-12-31", "2026-12-31 to 2027-01-01")
+    total = "Total for the priced days only 365 $22,850.00"
+    expect words(calculate(earlier)).ends_with(total)
+    expect words(calculate(across)).ends_with("Total 2 $150.00")
+    expect publish(signed_in("admin"), "2027-01-01", "200").status() == 303
+    expect words(calculate(earlier)).ends_with(total)
+    expect words(calculate(across)).ends_with("Total 2 $275.00")
+  })
+}
+
 // ## Accounts
 
 test "a clerk signs in and out" {

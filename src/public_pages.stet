@@ -3,6 +3,7 @@ import markup
 import server/db { Tx }
 import server/http { IfSignedIn, Response }
 import server/verbs { Verbs }
+import ./calculator
 import ./history_view
 import ./layout
 import ./ordinances { Ordinance }
@@ -31,12 +32,21 @@ fn ordinance_row(ordinance: Ordinance) -> Html {
   "<tr><td>{ordinance.code}</td><td><a href='/ordinances/{ordinance.id}'>{ordinance.title}</a></td></tr>"
 }
 
-fn show_ordinance(visitor: IfSignedIn<Text>, edit tx: Tx, id: Int) -> Response {
+data Violation is http.Query { days: Text = "" }
+
+fn show_ordinance(
+  visitor: IfSignedIn<Text>,
+  edit tx: Tx,
+  id: Int,
+  violation: Violation,
+) -> Response {
   ordinance = ordinances.find(edit tx, id)
   history = ordinances.history_of(edit tx, ordinance)
   tools = for_clerks(visitor, """
     <a href="/ordinances/{id}/schedules/new">Add a schedule</a>
     <a href="/ordinances/{id}/edit">Correct its name</a>
     """)
-  layout.respond(ordinance.name(), "{tools}<h2>Schedules</h2>{history_view.render(history)}")
+  (calculation, status) = calculator.render(history, violation.days)
+  content: Html = "{tools}<h2>Schedules</h2>{history_view.render(history)}{calculation}"
+  layout.respond(ordinance.name(), content, status)
 }

@@ -10,6 +10,9 @@
   table { width: 100%; border-collapse: collapse; }
   th, td { padding: .5rem .6rem; border-bottom: 1px solid #d9d5ca; text-align: left; vertical-align: top; }
   thead th { border-bottom: 2px solid #1f3a5f; font-size: .875rem; }
+  tfoot th, tfoot td { border-top: 2px solid #1f3a5f; border-bottom: 0; font-weight: 700; }
+  td:first-child { white-space: nowrap; }
+  form { margin: 1rem 0 1.5rem; }
   .tools { display: flex; flex-wrap: wrap; gap: 1.25rem; margin: 1rem 0; padding: .6rem .9rem; background: #e8edf4; }
   .wide { overflow-x: auto; }
   .amount { text-align: right; white-space: nowrap; font-variant-numeric: tabular-nums; }
