@@ -1,9 +1,10 @@
 // The pages that anyone may read.
 import markup
 import server/db { Tx }
-import server/http { IfSignedIn, Response }
+import server/http { Anyone, IfSignedIn, Response }
 import server/verbs { Verbs }
 import ./calculator
+import ./history_sheet
 import ./history_view
 import ./layout
 import ./ordinances { Ordinance }
@@ -11,6 +12,7 @@ import ./ordinances { Ordinance }
 pub fn add_routes(edit router: http.Router<Text>) {
   router.read("GET /", list_ordinances)
   router.query("GET /ordinances/:id", show_ordinance)
+  router.query("GET /ordinances/:id/history.csv", download_history)
 }
 
 fn list_ordinances(visitor: IfSignedIn<Text>) -> Response {
@@ -47,6 +49,17 @@ fn show_ordinance(
     <a href="/ordinances/{id}/edit">Correct its name</a>
     """)
   (calculation, status) = calculator.render(history, violation.days)
-  content: Html = "{tools}<h2>Schedules</h2>{history_view.render(history)}{calculation}"
+  content: Html = """
+    {tools}
+    <h2>Schedules</h2>
+    {history_view.render(history)}
+    <p><a href="/ordinances/{id}/history.csv">Download this history as a sheet (CSV)</a></p>
+    {calculation}
+    """
   layout.respond(ordinance.name(), content, status)
+}
+
+fn download_history(_: Anyone, edit tx: Tx, id: Int) -> Response {
+  ordinance = ordinances.find(edit tx, id)
+  history_sheet.download(ordinance, ordinances.history_of(edit tx, ordinance))
 }

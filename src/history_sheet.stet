@@ -1,0 +1,37 @@
+// An ordinance's history as a sheet, with a row for each schedule, oldest first.
+import csv
+import time { Date }
+import server/http { Response }
+import server/sheets
+import ./history { History }
+import ./ordinances { Ordinance }
+
+// An empty cell means that the schedule hasn't been superseded, or has no cap.
+data SheetRow is csv.Csv {
+  ordinance: Text,
+  effective_on: Date,
+  in_force_through: Date?,
+  fine_per_day_cents: Int,
+  cap_per_day_cents: Int?,
+  charged_per_day_cents: Int,
+}
+
+pub fn download(ordinance: Ordinance, history: History) -> Response {
+  var sheet = csv.Writer.for_people(',')
+  sheet.write_header<SheetRow>()
+  for period in history.periods() {
+    schedule = period.schedule
+    sheet.write_record(SheetRow {
+      ordinance: ordinance.name(),
+      effective_on: schedule.effective_on,
+      in_force_through: period.ends_on(),
+      fine_per_day_cents: schedule.fine_cents,
+      cap_per_day_cents: schedule.cap_cents,
+      charged_per_day_cents: schedule.daily_cents(),
+    }) catch _ {
+      panic("each field of a SheetRow fits in a cell")
+    }
+  }
+
+  sheets.download("ordinance-{ordinance.code}.csv", sheet)
+}
