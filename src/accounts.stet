@@ -1,4 +1,5 @@
 // Signing in and out. Every account is a clerk's, and nobody can sign themselves up.
+import markup
 import server/account { Password }
 import server/http { Anyone, NoLimit, Request, Response, SignedIn }
 import server/members
@@ -8,6 +9,9 @@ import ./forms
 import ./layout
 
 pub type Clerk = SignedIn<Text>
+
+// An admin is a clerk who also manages the others.
+pub const admin_role = 1
 
 pub fn add_routes(edit router: http.Router<Text>) {
   router.read("GET /sign-in", (_: Anyone) => sign_in_page())
@@ -46,10 +50,17 @@ fn sign_out(clerk: Clerk, request: Request) -> Response {
   members.log_out(request, clerk, accounts, http.redirect("/"))
 }
 
-fn account_page(_: Clerk) -> Response {
+fn account_page(clerk: Clerk) -> Response {
+  tools: Html = if clerk.role >= admin_role {
+    "<nav class='tools'><a href='/clerks'>Manage clerks</a></nav>"
+  } else {
+    ""
+  }
+
   layout.respond(
     "Your account",
     """
+      {tools}
       <form method="post" action="/sign-out"><button>Sign out</button></form>
       """,
   )

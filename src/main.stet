@@ -12,6 +12,7 @@ import server/members_sql
 import server/session
 import server/session_sql
 import ./accounts
+import ./clerks
 import ./database
 import ./layout
 import ./ordinance_forms
@@ -28,16 +29,17 @@ fn add_routes(edit router: http.Router<Text>) {
   ordinance_forms.add_routes(edit router)
   schedule_forms.add_routes(edit router)
   accounts.add_routes(edit router)
+  clerks.add_routes(edit router)
   router.health("/healthz", () => true)
 }
 
 // HOSTS lists the names that the server answers to, and DATABASE_URL names the database.
-// ADMIN_NAME and ADMIN_PASSWORD make the first account.
+// ADMIN_NAME and ADMIN_PASSWORD make the admin's account.
 fn main() {
   system.private_file_modes()
   host = settings.host("HOST") else "127.0.0.1"
   port = settings.port("PORT") else 8080
-  http_config = http.Config { max_body: 65_536 }
+  http_config = http.Config { max_body: 65_536, staff_role: accounts.admin_role }
 
   // Check the settings first, since a migration can't be undone.
   http_config.validate(host)
@@ -45,7 +47,12 @@ fn main() {
   var opened = db.open_from_settings(db.all_serializable())
   opened.migrate<database.Migrations>()
   with Db = opened {
-    members.add_admin_from_env("ADMIN_NAME", "ADMIN_PASSWORD", database.accounts)
+    members.add_admin_from_env(
+      "ADMIN_NAME",
+      "ADMIN_PASSWORD",
+      database.accounts,
+      accounts.admin_role,
+    )
   }
 
   cores.each(config.core_count(port), _ => {

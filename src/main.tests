@@ -328,3 +328,45 @@ test "a sign-in lasts for twelve hours" {
     expect clerk.get("/account").status() == 303
   })
 }
+
+fn add_clerk(name: Str) -> TestClient {
+  body = "name={name}&password={name}-password-1"
+  expect signed_in("admin").post("/clerks", body, :form).status() == 303
+  signed_in(name)
+}
+
+fn removal_path(name: Str) -> Text {
+  id = test_db.rows("select id from st_member where login_name = {name}")[0][0]
+  "/clerks/{id else panic("a member has an id")}/remove"
+}
+
+test "a clerk can publish until the admin removes them, and their schedules stay" {
+  with_server([noise], () => {
+    (ann, admin) = (add_clerk("ann"), signed_in("admin"))
+    expect publish(ann, "2027-01-01", "1").status() == 303
+    expect admin.get("/clerks").contains(removal_path("ann"))
+    expect admin.post(removal_path("ann"), "", :form).status() == 303
+    expect publish(ann, "2027-02-01", "1").status() == 401 and stored_schedules() == 3
+    expect try_sign_in("ann", "ann-password-1").status() == 401
+  })
+}
+
+test "only the admin manages clerks, and can't be removed" {
+  with_server(() => {
+    (ann, _) = (add_clerk("ann"), add_clerk("bo"))
+    expect ann.get("/clerks").status() == 403 and not ann.get("/account").contains("/clerks")
+    expect ann.post(removal_path("bo"), "", :form).status() == 403
+    expect ann.post("/clerks", "name=cy&password=cy-password-1", :form).status() == 403
+    expect anonymous().post("/clerks", "name=cy&password=cy-password-1", :form).status() == 401
+    expect signed_in("admin").post(removal_path("admin"), "", :form).status() == 403
+  })
+}
+
+test "a taken name or a short password shows the form again" {
+  with_server(() => {
+    admin = signed_in("admin")
+    expect admin.post("/clerks", "name=Admin&password=another-password", :form).status() == 409
+    short = admin.post("/clerks", "name=ann&password=short", :form)
+    expect short.status() == 400 and short.body.contains(`value="ann"`)
+  })
+}
