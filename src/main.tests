@@ -329,6 +329,22 @@ test "a sign-in lasts for twelve hours" {
   })
 }
 
+test "a new password needs the old one, and ends the other sessions" {
+  with_server(() => {
+    elsewhere = signed_in("admin")
+    var browser = anonymous().with_cookies()
+    _ = browser.post("/sign-in", "name=admin&password=admin-password-1")
+    wrong = browser.post("/account/password", "old_password=a-guess&new_password=a-better-one")
+    expect wrong.status() == 403 and elsewhere.get("/account").status() == 200
+
+    body = "old_password=admin-password-1&new_password=a-better-one"
+    expect browser.post("/account/password", body).contains("Your password has been changed.")
+    expect elsewhere.get("/account").status() == 303
+    expect try_sign_in("admin", "admin-password-1").status() == 401
+    expect try_sign_in("admin", "a-better-one").status() == 303
+  })
+}
+
 fn add_clerk(name: Str) -> TestClient {
   body = "name={name}&password={name}-password-1"
   expect signed_in("admin").post("/clerks", body, :form).status() == 303
