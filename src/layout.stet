@@ -26,20 +26,20 @@ pub fn respond(title: Str, content: Html, status: u16 = 200) -> Response {
 
 // The page for a failure that no handler has dealt with, including the library's own refusals.
 pub fn error_page(request: http.Request, failure: error.Error) -> Response {
-  if failure.status == 401 {
-    if request.method == "GET" { return http.redirect("/sign-in") }
-    return respond(
-      "Not signed in",
-      "<p>Nothing was saved. <a href='/sign-in'>Sign in</a>, and try again.</p>",
-      401,
+  if failure.status == 401 and request.method == "GET" { return http.redirect("/sign-in") }
+  (title, advice) = explain(failure)
+  respond(title, "<p>{advice}</p>", failure.status)
+}
+
+fn explain(failure: error.Error) -> (Str, Html) {
+  match failure.status {
+    401 => ("Not signed in", "Nothing was saved. <a href='/sign-in'>Sign in</a>, and try again.")
+    404 => ("Page not found", "Try the <a href='/'>list of ordinances</a>.")
+    414 | 431 => (
+      "Too much at once",
+      "Enter days that follow each other as a range, such as 2027-03-01 to 2027-03-14.",
     )
+    400..=499 => ("That can't be done", "{failure.public_message()}")
+    else => ("Something went wrong", "{failure.public_message()}")
   }
-
-  title = match failure.status {
-    404 => "Page not found"
-    400..=499 => "That can't be done"
-    else => "Something went wrong"
-  }
-
-  respond(title, "<p>{failure.public_message()}</p>", failure.status)
 }

@@ -260,6 +260,13 @@ test "a bad entry is named, and nothing is priced" {
   })
 }
 
+test "a list of days that's too long for an address is refused, with advice" {
+  with_server([noise], () => {
+    reply = calculate("2026-02-01\r\n".repeat(2100))
+    expect reply.status() == 414 and reply.contains("as a range")
+  })
+}
+
 test "publishing a schedule changes totals from its date, and none before" {
   with_server([noise], () => {
     (earlier, across) = ("2025-12-01 to 2026-12-31", "2026-12-31 to 2027-01-01")
@@ -315,7 +322,7 @@ test "a wrong password shows the form again, with the name" {
   with_server(() => {
     reply = try_sign_in("admin", "a-guess")
     expect reply.status() == 401 and reply.body.contains(`value="admin"`)
-    expect reply.contains("role='alert'") and not reply.contains("set-cookie")
+    expect reply.contains("That name or password is wrong.") and not reply.contains("set-cookie")
   })
 }
 
@@ -335,7 +342,8 @@ test "a new password needs the old one, and ends the other sessions" {
     var browser = anonymous().with_cookies()
     _ = browser.post("/sign-in", "name=admin&password=admin-password-1")
     wrong = browser.post("/account/password", "old_password=a-guess&new_password=a-better-one")
-    expect wrong.status() == 403 and elsewhere.get("/account").status() == 200
+    expect wrong.status() == 403 and wrong.contains("That isn't your current password.")
+    expect elsewhere.get("/account").status() == 200
 
     body = "old_password=admin-password-1&new_password=a-better-one"
     expect browser.post("/account/password", body).contains("Your password has been changed.")
@@ -378,10 +386,12 @@ test "only the admin manages clerks, and can't be removed" {
   })
 }
 
-test "a taken name or a short password shows the form again" {
+test "a bad name or a short password shows the form again" {
   with_server(() => {
     admin = signed_in("admin")
-    expect admin.post("/clerks", "name=Admin&password=another-password", :form).status() == 409
+    taken = admin.post("/clerks", "name=Admin&password=another-password", :form)
+    expect taken.status() == 409 and taken.contains("Another clerk has that name.")
+    expect admin.post("/clerks", "name=a/b&password=another-password", :form).contains("no slash")
     short = admin.post("/clerks", "name=ann&password=short", :form)
     expect short.status() == 400 and short.body.contains(`value="ann"`)
   })
