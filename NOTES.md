@@ -13,3 +13,16 @@
 4. A published schedule is never edited or removed, only superseded.
 5. Adding a schedule changes no total for days before its effective date.
 6. Only a signed-in clerk can publish anything.
+
+## Other rules
+- Amounts are typed and shown in dollars, and the sheet has cents. A fine or a cap is from $0 to a billion dollars, typed without commas or fractions of a cent. A fine of $0 is a price, unlike a day that has no schedule.
+- Dates are written as 2027-03-01, and a schedule's year is from 1 to 9999. Nothing depends on today's date, so future days are priced by what has been published so far.
+- The calculator's entries are separated by lines, commas or semicolons, and a range includes both ends. If one entry is bad, nothing is priced.
+- The days go in the page's address, which has room for about 2,000 separate dates. A range may be of any length.
+- When some days aren't priced, the total says that it's for the priced days only.
+- A clerk is shown the history as it will be before they publish a schedule.
+- An ordinance has a code of up to 100 characters, which is unique whatever its case, and a title of up to 500. A clerk may correct either. An ordinance is never removed, and may have no schedule yet.
+- Ordinances are listed by code, with numbers in numeric order.
+- Any clerk may change any ordinance. A sign-in lasts twelve hours, and a new password ends the clerk's other sign-ins.
+- Nobody can sign themselves up. The admin chooses a clerk's first password, and so can sign in as them until they change it. A clerk who forgets theirs is removed and added again.
+- Removing a clerk signs them out, and leaves what they published. An admin can't be removed.
