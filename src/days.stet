@@ -40,11 +40,7 @@ pub fn Days.of(entered: [Span]) -> Days {
   sorted = entered.sorted_by(span => span.first)
   var spans = List<Span>()
   for at, span in sorted {
-    invariant are_apart(spans)
     invariant every day: Int { covers(spans, day) == covers(sorted[..at], day) }
-    invariant if at < sorted.size {
-      every kept in spans { kept.first <= sorted[at].first }
-    }
 
     add_last(edit spans, span)
   }
@@ -75,11 +71,11 @@ pub fn Days.during(self, window: Span) -> Days {
 
   var spans = List<Span>()
   for at, span in @spans {
-    invariant are_apart(spans)
     invariant if at < @spans.size {
       every kept in spans { kept.last < @spans[at].first }
     }
 
+    // What's been kept is the window's part of the spans so far.
     invariant every day: Int {
       covers(spans, day) == (covers(@spans[..at], day) and window.first <= day <= window.last)
     }
@@ -109,7 +105,6 @@ proof fn sizes_add_up(spans: [Span], to: Int) {
     rest = spans[..spans.size - 1]
     sizes_add_up(rest, to)
     one_more_span(rest, span, to)
-    prove spans == rest + [span]
   }
 }
 

@@ -49,8 +49,6 @@ pub proof fn one_in_force(history: History, day: Int) {
     every i in 0..j {
       history.schedules[i].first_day() < history.schedules[j].first_day()
     }
-  } by {
-    dates_rise(history, i, j)
   }
 }
 
