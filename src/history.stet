@@ -7,7 +7,12 @@ import ./money { Cents }
 
 pub data Schedule is Row { effective_on: Date, fine_cents: Cents, cap_cents: Cents? }
 
-pub fn Schedule.first_day(self) -> Day { @effective_on.day_number() }
+pub fn Schedule.first_day(self) -> Day {
+  // The other claims go by this, so it mustn't be a day off.
+  claim Date.from_day_number(result) == @effective_on
+
+  @effective_on.day_number()
+}
 
 // What one day costs.
 pub fn Schedule.daily_cents(self) -> Cents {
