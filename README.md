@@ -25,7 +25,7 @@ For production, `stet release` writes the program to out/. Put it behind a proxy
 | `ADMIN_NAME`, `ADMIN_PASSWORD` | The admin's account, which is added the first time that the name is seen |
 | `HOST`, `PORT` | Where to listen, by default 127.0.0.1 and 8080 |
 | `HOSTS` | The names that the site answers to |
-| `STET_BEHIND_PROXY` | Set it to 1 behind a proxy |
+| `STET_BEHIND_PROXY` | Set it to `https` behind that proxy, which also marks the sign-in cookie as Secure |
 
 ## What's proved
 For any history and any days:
