@@ -43,5 +43,6 @@ pub Migrations is db.Schema {
     db_rules.on_update("schedule_is_never_edited", "schedule", "false"),
     db_rules.on_delete("schedule_is_never_removed", "schedule", "false"),
     db_group.create_table,
+    db_rules.on_delete("ordinance_is_never_removed", "ordinance", "false"),
   ]
 }

@@ -83,6 +83,27 @@ test "the database refuses to edit, remove or overlap a schedule" {
   })
 }
 
+test "the database refuses to remove an ordinance, even one with no schedule" {
+  with_server(["insert into ordinance (code, title) values ('8.04', 'Noise')"], () => {
+    with db.Pool = db.new_pool(), Db = test_db.of_scene() {
+      expect db.execute("delete from ordinance") fails error.Error { status: 500, .. }
+    }
+
+    expect anonymous().get("/ordinances/1").contains("8.04 Noise")
+  })
+}
+
+test "the database refuses to empty either table" {
+  with_server([noise], () => {
+    with db.Pool = db.new_pool(), Db = test_db.of_scene() {
+      expect db.execute("truncate schedule") fails error.Error { status: 500, .. }
+      expect db.execute("truncate ordinance cascade") fails error.Error { status: 500, .. }
+    }
+
+    expect stored_schedules() == 2
+  })
+}
+
 // ## Ordinances
 
 test "a clerk adds an ordinance, and corrects its name without touching its schedules" {

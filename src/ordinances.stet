@@ -79,6 +79,11 @@ fn keep_rules(edit group: Group, change: pure fn(edit Group) fails error.Error) 
     }
   }
 
+  // An ordinance is never removed.
+  claim if succeeds and (old group).heading is not none { group.heading is not none }
+
+  // A new table won't compile until it's listed here. Decide what its rules are then.
+  Group { heading: _, schedules: _ } = group
   change(edit group)
 }
 
