@@ -53,6 +53,32 @@ spec fn is_shown(lines: [Line], schedules: [Schedule], day: Int) -> Bool {
   is_too_early(schedules, day) or any line in lines { covers(line.days.spans, day) }
 }
 
+spec fn prices_a_day(schedules: [Schedule], schedule: Schedule, entered: [Span]) -> Bool {
+  any day: Day {
+    covers(entered, day) and is_in_force(schedules, schedule, day)
+  }
+}
+
+spec fn has_the_right_schedules(lines: [Line], schedules: [Schedule], entered: [Span]) -> Bool {
+  opaque
+
+  (every line in lines { prices_a_day(schedules, line.period.schedule, entered) })
+    and every schedule in schedules {
+      if prices_a_day(schedules, schedule, entered) {
+        any line in lines { line.period.schedule == schedule }
+      }
+    }
+}
+
+// The order is strict, so no schedule has two lines.
+spec fn are_oldest_first(lines: [Line]) -> Bool {
+  every j in 0..lines.size {
+    every i in 0..j {
+      lines[i].period.schedule.first_day() < lines[j].period.schedule.first_day()
+    }
+  }
+}
+
 // ## The price
 
 // The part of a violation that one schedule prices.
@@ -76,6 +102,10 @@ pub fn price(history: History, entered: [Span]) -> Price {
 
   claim if result.total_cents is some(total) { total == result.lines.sum(line => line.cents) }
 
+  // There's one line for each schedule that prices a day, and no other, oldest first.
+  claim has_the_right_schedules(result.lines, schedules, entered)
+  claim are_oldest_first(result.lines)
+
   // A day before the first schedule is reported, and such days alone never make a total of zero.
   claim every day: Day {
     covers(result.unpriced.spans, day) == (covers(entered, day) and is_too_early(schedules, day))
@@ -92,6 +122,8 @@ pub fn price(history: History, entered: [Span]) -> Price {
     invariant every line in lines { is_right(line, schedules, entered) }
     invariant lines.sum(line => line.cents) == owed(schedules, entered, start_of(schedules, at))
     invariant every line in lines { not line.days.spans.is_empty() }
+    invariant are_oldest_first(lines)
+    invariant every line in lines { line.period.schedule.first_day() < start_of(schedules, at) }
     invariant every day: Day {
       if day < start_of(schedules, at) and covers(entered, day) { is_shown(lines, schedules, day) }
     }
@@ -102,6 +134,7 @@ pub fn price(history: History, entered: [Span]) -> Price {
     if not priced.is_empty() { lines.push(line) }
   }
 
+  proof schedules_have_lines(history, entered, lines)
   prove if lines.first() is some(line) { covers(line.days.spans, line.days.spans[0].first) }
   total_cents: Int? = if lines.is_empty() { none } else { lines.sum(line => line.cents) }
   unpriced = if history.before_first() is some(span) { violated.during(span) } else { Days.of([]) }
@@ -175,5 +208,35 @@ proof fn line_adds_up(history: History, entered: [Span], line: Line, to: Int) {
   if to > days.earliest {
     line_adds_up(history, entered, line, to - 1)
     one_in_force(history, to - 1)
+  }
+}
+
+// A line's first day shows that its schedule prices one. And a priced day is in some line, whose
+// schedule has to be the only one that's in force on it.
+proof fn schedules_have_lines(history: History, entered: [Span], lines: [Line]) {
+  spec schedules = history.schedules
+
+  require every line in lines { is_right(line, schedules, entered) }
+  require every line in lines { not line.days.spans.is_empty() }
+  require every day: Day {
+    if covers(entered, day) { is_shown(lines, schedules, day) }
+  }
+
+  claim has_the_right_schedules(lines, schedules, entered)
+
+  prove every line in lines { prices_a_day(schedules, line.period.schedule, entered) } by {
+    spec day = line.days.spans[0].first
+    prove covers(line.days.spans, day)
+    prove covers(entered, day) and is_in_force(schedules, line.period.schedule, day)
+  }
+
+  prove every schedule in schedules {
+    every day: Day {
+      if covers(entered, day) and is_in_force(schedules, schedule, day) {
+        any line in lines { line.period.schedule == schedule }
+      }
+    }
+  } by {
+    one_in_force(history, day)
   }
 }

@@ -17,6 +17,11 @@ test "a violation that spans a change is broken down by schedule" {
   expect priced.total_cents == 30_000 and priced.unpriced.is_empty()
 }
 
+test "lines are oldest first, and a schedule that prices no day has none" {
+  priced = price(noise(), [span("2027-02-01", "2027-02-01"), span("2026-02-01", "2026-02-01")])
+  expect priced.lines.map(line => line.period.schedule.fine_cents) == [5000, 12_000]
+}
+
 test "a day that's entered twice is charged once" {
   day = span("2027-01-01", "2027-01-01")
   expect price(noise(), [day, span("2027-01-01", "2027-01-02"), day]).total_cents == 24_000
