@@ -27,8 +27,19 @@ pub fn Schedule.daily_cents(self) -> Cents {
 pub data History { schedules: List<Schedule> }
   where every i in 1..schedules.size { schedules[i - 1].first_day() < schedules[i].first_day() }
 
+// `after` has all that `before` has, and nothing else but `added`.
+pub spec fn is_one_more(before: History, after: History, added: Schedule) -> Bool {
+  (every schedule in before.schedules { after.schedules.has(schedule) })
+    and every schedule in after.schedules { schedule == added or before.schedules.has(schedule) }
+}
+
 // Returns the history as it would be with one more schedule, or none if its date is taken.
 pub fn History.plus(self, added: Schedule) -> History? {
+  claim (result is none) == any schedule in @schedules { schedule.first_day() == added.first_day() }
+  claim if result is some(after) {
+    is_one_more(self, after, added) and after.schedules.has(added)
+  }
+
   if @schedules.any(schedule => schedule.effective_on == added.effective_on) { return none }
   History { schedules: (@schedules + [added]).sorted_by(schedule => schedule.first_day()) }
 }

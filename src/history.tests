@@ -27,3 +27,13 @@ test "schedules may start on the calendar's first and last days" {
   expect history.periods().map(period => period.ends_on()) == [date("9999-12-30"), none]
   expect history.before_first() is none
 }
+
+test "a schedule goes in its place by date, unless that date is taken" {
+  (first, last) = (schedule("2020-01-01", 1), schedule("2024-01-01", 2))
+  history = History { schedules: [first, last] }
+  (earliest, between) = (schedule("0000-01-01", 3), schedule("2020-01-02", 3))
+  expect history.plus(earliest)?.schedules == [earliest, first, last]
+  expect history.plus(between)?.schedules == [first, between, last]
+  expect History { schedules: [] }.plus(first)?.schedules == [first]
+  expect history.plus(each(first, schedule("2024-01-01", 3))) is none
+}

@@ -1,6 +1,6 @@
 // Prices a violation by an ordinance's history.
 import ./days { Day, Days, Span, covers, distinct_days }
-import ./history { History, Period, Schedule, is_in_force, one_in_force }
+import ./history { History, Period, Schedule, is_in_force, is_one_more, one_in_force }
 
 // ## What the spec asks for
 // These go through the calendar a day at a time, and only proofs use them.
@@ -139,11 +139,6 @@ pub fn price(history: History, entered: [Span]) -> Price {
   total_cents: Int? = if lines.is_empty() { none } else { lines.sum(line => line.cents) }
   unpriced = if history.before_first() is some(span) { violated.during(span) } else { Days.of([]) }
   Price { lines, unpriced, total_cents }
-}
-
-spec fn is_one_more(before: History, after: History, added: Schedule) -> Bool {
-  (every schedule in before.schedules { after.schedules.has(schedule) })
-    and every schedule in after.schedules { schedule == added or before.schedules.has(schedule) }
 }
 
 // Adding a schedule changes no total for days before its effective date.
