@@ -44,6 +44,15 @@ pub fn History.plus(self, added: Schedule) -> History? {
   History { schedules: (@schedules + [added]).sorted_by(schedule => schedule.first_day()) }
 }
 
+// A history is settled by which schedules it has.
+pub proof fn same_schedules(one: History, other: History) {
+  require every schedule in one.schedules { other.schedules.has(schedule) }
+  require every schedule in other.schedules { one.schedules.has(schedule) }
+  claim one == other
+
+  same_members_sorted(one.schedules, other.schedules, (a, b) => a.first_day() < b.first_day())
+}
+
 // The spec's words for it: a schedule has taken effect by `day`, and no other has superseded it.
 pub spec fn is_in_force(schedules: [Schedule], schedule: Schedule, day: Int) -> Bool {
   schedules.has(schedule)

@@ -23,6 +23,9 @@ import ./schedule_forms
 // Apart from the library's own, every write is a clerk's, and keeps the rules in ordinances.stet.
 claim never uses Db.write except [ordinances.update]
 
+// So a history changes only by publishing, which is proved to leave earlier totals alone.
+claim never uses ordinances.update except [ordinances.save_heading, ordinances.publish]
+
 fn add_routes(edit router: http.Router<Text>) {
   router.ignore_idempotency_keys()  // Forms don't send them, and unique keys refuse a repeat.
   public_pages.add_routes(edit router)

@@ -6,7 +6,7 @@ import server/db { Tx }
 import server/db_group
 import server/tables
 import ./accounts { Clerk }
-import ./history { History, Schedule }
+import ./history { History, Schedule, is_one_more }
 
 // `code` is how the town cites it, such as "8.04.010".
 pub data Ordinance is Row { id: Int, code: Text, title: Text }
@@ -68,6 +68,15 @@ fn Group.has_no_overlap(self) -> Bool {
   })
 }
 
+// The history has just this group's schedules, as the one that `history_of` loads does. There's
+// only one such history, by `history.same_schedules`.
+spec fn Group.has_history(self, history: History) -> Bool {
+  (every _, schedule in @schedules { history.schedules.has(schedule) })
+    and every schedule in history.schedules {
+      any _, kept in @schedules { kept == schedule }
+    }
+}
+
 // Every change goes through here, so these are proved of each one, including any that's added.
 fn keep_rules(edit group: Group, change: pure fn(edit Group) fails error.Error) {
   claim if succeeds and (old group).has_no_overlap() { group.has_no_overlap() }
@@ -98,14 +107,22 @@ pub fn update(edit tx: Tx, _: Clerk, id: Int, change: pure fn(edit Group) fails 
 // Returns the new ordinance's id.
 pub fn add(edit tx: Tx, clerk: Clerk, heading: Heading) -> Int {
   id = db_group.next_id(edit tx, "ordinance (id)")
-  check_code_is_free(edit tx, id, heading.code)
-  update(edit tx, clerk, id, group => group.heading = heading)
+  save_heading(edit tx, clerk, id, heading)
   id
 }
 
 pub fn rename(edit tx: Tx, clerk: Clerk, ordinance: Ordinance, heading: Heading) {
-  check_code_is_free(edit tx, ordinance.id, heading.code)
-  update(edit tx, clerk, ordinance.id, group => group.heading = heading)
+  save_heading(edit tx, clerk, ordinance.id, heading)
+}
+
+fn save_heading(edit tx: Tx, clerk: Clerk, id: Int, heading: Heading) {
+  check_code_is_free(edit tx, id, heading.code)
+  update(edit tx, clerk, id, group => {
+    // Naming an ordinance changes no price.
+    claim identical(group.schedules, (old group).schedules)
+
+    group.heading = heading
+  })
 }
 
 // A unique index enforces this too, but its refusal doesn't say what to mend.
@@ -117,7 +134,28 @@ fn check_code_is_free(edit tx: Tx, id: Int, code: Str) {
 }
 
 pub fn publish(edit tx: Tx, clerk: Clerk, ordinance: Ordinance, schedule: Schedule) {
-  update(edit tx, clerk, ordinance.id, group => group.add_schedule(schedule))
+  claim before update(_, _, id, _) { id == ordinance.id }
+  claim if succeeds { update returned _ }
+
+  update(edit tx, clerk, ordinance.id, group => {
+    // The histories before and after are such a pair as `pricing.earlier_totals_stand` is about.
+    claim every before: History {
+      every after: History {
+        if succeeds and (old group).has_history(before) and group.has_history(after) {
+          is_one_more(before, after, schedule)
+        }
+      }
+    }
+
+    // It leaves the history that a review shows, and refuses just what a review does.
+    claim every before: History {
+      if (old group).has_history(before) and before.plus(schedule) returns proposed {
+        if proposed is some(after) { succeeds and group.has_history(after) } else { fails }
+      }
+    }
+
+    group.add_schedule(schedule)
+  })
 }
 
 fn Group.add_schedule(edit self, schedule: Schedule) {
@@ -127,6 +165,14 @@ fn Group.add_schedule(edit self, schedule: Schedule) {
   claim if succeeds { @schedules.size == (old @schedules).size + 1 }
   claim if succeeds {
     every id, kept in @schedules { (old @schedules).has(id) or kept == schedule }
+  }
+
+  claim if succeeds {
+    any _, kept in @schedules { kept == schedule }
+  }
+
+  claim if succeeds {
+    every id, published in old @schedules { @schedules.get(id) == some(published) }
   }
 
   if @schedules.any((_, other) => other.effective_on == schedule.effective_on) { fail date_taken() }

@@ -80,6 +80,11 @@ fn submit(clerk: Clerk, edit tx: Tx, id: Int, form: ScheduleForm) -> Response {
 }
 
 fn take_step(edit tx: Tx, clerk: Clerk, ordinance: Ordinance, form: ScheduleForm) -> Response {
+  // Only the Publish button saves, and it saves the form's schedule under this ordinance.
+  claim before ordinances.publish(_, _, target, schedule) {
+    form.step is :publish and target == ordinance and ScheduleForm.read(form) returned schedule
+  }
+
   match form.step {
     :revise => form_page(ordinance, form)
     :review => review_page(ordinance, ordinances.history_of(edit tx, ordinance), form)
@@ -91,6 +96,13 @@ fn take_step(edit tx: Tx, clerk: Clerk, ordinance: Ordinance, form: ScheduleForm
 }
 
 fn review_page(ordinance: Ordinance, history: History, form: ScheduleForm) -> Response {
+  // This is the history that `ordinances.publish` is proved to leave.
+  claim before history_view.render(shown) {
+    any ScheduleForm.read(given) returned added {
+      given == form and history.plus(added) == some(shown)
+    }
+  }
+
   schedule = form.read()
   proposed = history.plus(schedule) else fail ordinances.date_taken()
   layout.respond(
