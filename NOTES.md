@@ -20,7 +20,7 @@
 - The calculator's entries are separated by lines, commas or semicolons, and a range includes both ends. If one entry is bad, nothing is priced.
 - The days go in the page's address, which has room for about 2,000 separate dates. A range may be of any length.
 - When some days aren't priced, the total says that it's for the priced days only.
-- A clerk is shown the history as it will be before they publish a schedule.
+- A clerk is shown the history as it will be before they publish a schedule. If the ordinance gets another schedule meanwhile, nothing is saved and they're shown it again. A script that posts a schedule without a review isn't held to that.
 - An ordinance has a code of up to 100 characters, which is unique whatever its case, and a title of up to 500. A clerk may correct either. An ordinance is never removed, and may have no schedule yet.
 - Ordinances are listed by code, with numbers in numeric order.
 - Any clerk may change any ordinance. A sign-in lasts twelve hours, and a new password ends the clerk's other sign-ins.

@@ -36,6 +36,7 @@ pub spec fn is_one_more(before: History, after: History, added: Schedule) -> Boo
 // Returns the history as it would be with one more schedule, or none if its date is taken.
 pub fn History.plus(self, added: Schedule) -> History? {
   claim (result is none) == any schedule in @schedules { schedule.first_day() == added.first_day() }
+  claim if result is some(after) { after.schedules.size == @schedules.size + 1 }
   claim if result is some(after) {
     is_one_more(self, after, added) and after.schedules.has(added)
   }
@@ -51,6 +52,22 @@ pub proof fn same_schedules(one: History, other: History) {
   claim one == other
 
   same_members_sorted(one.schedules, other.schedules, (a, b) => a.first_day() < b.first_day())
+}
+
+// A history that has lost no schedule, and is no longer than it was, hasn't changed.
+pub proof fn same_count(earlier: History, later: History) {
+  require every schedule in earlier.schedules { later.schedules.has(schedule) }
+  require earlier.schedules.size == later.schedules.size
+  claim earlier == later
+
+  prove every j in 0..earlier.schedules.size {
+    every i in 0..j { earlier.schedules[i] != earlier.schedules[j] }
+  } by {
+    dates_rise(earlier, i, j)
+  }
+
+  pigeonhole(earlier.schedules, schedule => schedule, later.schedules)
+  same_schedules(earlier, later)
 }
 
 // The spec's words for it: a schedule has taken effect by `day`, and no other has superseded it.

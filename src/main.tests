@@ -182,6 +182,61 @@ test "a review shows the history as it will be, and saves nothing" {
   })
 }
 
+// Sends a review's hidden fields, as a browser does when Publish is pressed.
+fn press_publish(clerk: TestClient, review: Reply) -> Reply {
+  action = between(review.body, `<form method="post" action="`, `"`)[0]
+  fields = between(review.body, `<input type="hidden" `, ">").map(input => {
+    (name, value) = (between(input, `name="`, `"`)[0], between(input, `value="`, `"`)[0])
+    "{name}={value.percent_encode()}"
+  })
+
+  clerk.post(action, "{fields.join("&")}&step=publish", :form)
+}
+
+// Returns each part of `text` that follows a `start`, up to the next `end`.
+fn between(text: Str, start: Str, end: Str) -> List<Text> {
+  text.split_text(start).list()[1..].map(piece => copy piece.cut_text(end).0)
+}
+
+fn ask_for_review(clerk: TestClient, effective_on: Str, fine: Str) -> Reply {
+  clerk.post("/ordinances/1/schedules", "effective_on={effective_on}&fine={fine}", :form)
+}
+
+test "a review that another schedule has overtaken is shown again, and saves nothing" {
+  with_server([noise], () => {
+    (ann, bo) = (add_clerk("ann"), add_clerk("bo"))
+    first = ask_for_review(ann, "2027-01-01", "1")
+    expect words(first).contains("2027-01-01 until superseded $1.00")
+    expect press_publish(bo, ask_for_review(bo, "2027-02-01", "2")).status() == 303
+
+    second = press_publish(ann, first)
+    expect second.status() == 409 and stored_schedules() == 3
+    expect second.contains("Another schedule was published while you reviewed this one")
+    expect words(second).contains("2027-01-01 2027-01-31 $1.00")
+    expect press_publish(ann, second).status() == 303
+
+    // A second press is told that the date is taken, and isn't asked to review it again.
+    again = press_publish(ann, second)
+    expect again.status() == 409 and again.contains("already takes effect on that date")
+    expect stored_schedules() == 4
+  })
+}
+
+test "of the reviews of one history that are published at once, one is saved" {
+  with_server([noise], () => {
+    clerks = [add_clerk("ann"), add_clerk("bo"), signed_in("admin")]
+    reviews = List.filled_by(3, i => ask_for_review(clerks[i], "2027-01-0{i + 1}", "1"))
+    statuses = simulate(only: [], () => {
+      tasks.map_index(3, i => press_publish(clerks[i], reviews[i]).status())
+    })
+
+    expect statuses.sorted() == [303, 409, 409]
+    winner = statuses.find(303) else panic("one was saved")
+    expect test_db.rows("select effective_on from schedule where fine_cents = 100")
+      == [["2027-01-0{winner + 1}"]]
+  })
+}
+
 test "a schedule that's dated far ahead doesn't block earlier ones" {
   with_server([noise], () => {
     clerk = signed_in("admin")

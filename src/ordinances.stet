@@ -71,7 +71,8 @@ fn Group.has_no_overlap(self) -> Bool {
 // The history has just this group's schedules, as the one that `history_of` loads does. There's
 // only one such history, by `history.same_schedules`.
 spec fn Group.has_history(self, history: History) -> Bool {
-  (every _, schedule in @schedules { history.schedules.has(schedule) })
+  history.schedules.size == @schedules.size
+    and (every _, schedule in @schedules { history.schedules.has(schedule) })
     and every schedule in history.schedules {
       any _, kept in @schedules { kept == schedule }
     }
@@ -133,7 +134,15 @@ fn check_code_is_free(edit tx: Tx, id: Int, code: Str) {
   }
 }
 
-pub fn publish(edit tx: Tx, clerk: Clerk, ordinance: Ordinance, schedule: Schedule) {
+// `reviewed_count` is how many schedules the ordinance had when the clerk reviewed this one. None
+// is ever edited or removed, so the same count means the same history (`history.same_count`).
+pub fn publish(
+  edit tx: Tx,
+  clerk: Clerk,
+  ordinance: Ordinance,
+  schedule: Schedule,
+  reviewed_count: Int?,
+) {
   claim before update(_, _, id, _) { id == ordinance.id }
   claim if succeeds { update returned _ }
 
@@ -147,15 +156,24 @@ pub fn publish(edit tx: Tx, clerk: Clerk, ordinance: Ordinance, schedule: Schedu
       }
     }
 
-    // It leaves the history that a review shows, and refuses just what a review does.
+    // It leaves the history that a review shows, and refuses only a taken date or a stale review.
     claim every before: History {
       if (old group).has_history(before) and before.plus(schedule) returns proposed {
-        if proposed is some(after) { succeeds and group.has_history(after) } else { fails }
+        if proposed is some(after) and is_current(reviewed_count, before) {
+          succeeds and group.has_history(after)
+        } else {
+          fails
+        }
       }
     }
 
+    if reviewed_count is some(count) and count != group.schedules.size { fail stale_review() }
     group.add_schedule(schedule)
   })
+}
+
+spec fn is_current(reviewed_count: Int?, history: History) -> Bool {
+  reviewed_count is none or reviewed_count == some(history.schedules.size)
 }
 
 fn Group.add_schedule(edit self, schedule: Schedule) {
@@ -182,5 +200,14 @@ fn Group.add_schedule(edit self, schedule: Schedule) {
 pub fn date_taken() -> error.Error {
   error.conflict(
     "A schedule already takes effect on that date, and a published one can't be changed. Supersede it from a later date."
+  )
+}
+
+pub const stale_code = "stale_review"
+
+fn stale_review() -> error.Error {
+  error.conflict(
+    "Another schedule was published while you reviewed this one, so nothing was saved. Check the history again.",
+    code: stale_code,
   )
 }

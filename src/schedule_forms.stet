@@ -24,6 +24,7 @@ data ScheduleForm is http.Form {
   fine: Text = "",
   cap: Text = "",
   step: Step = :review,
+  reviewed_count: Int? = none,  // how many schedules the ordinance had at the review
 }
 
 fn ScheduleForm.read(self) -> Schedule {
@@ -81,21 +82,36 @@ fn submit(clerk: Clerk, edit tx: Tx, id: Int, form: ScheduleForm) -> Response {
 
 fn take_step(edit tx: Tx, clerk: Clerk, ordinance: Ordinance, form: ScheduleForm) -> Response {
   // Only the Publish button saves, and it saves the form's schedule under this ordinance.
-  claim before ordinances.publish(_, _, target, schedule) {
-    form.step is :publish and target == ordinance and ScheduleForm.read(form) returned schedule
+  claim before ordinances.publish(_, _, target, schedule, reviewed_count) {
+    form.step is :publish
+      and target == ordinance
+      and ScheduleForm.read(form) returned schedule
+      and reviewed_count == form.reviewed_count
   }
 
   match form.step {
     :revise => form_page(ordinance, form)
     :review => review_page(ordinance, ordinances.history_of(edit tx, ordinance), form)
     :publish => {
-      ordinances.publish(edit tx, clerk, ordinance, form.read())
+      schedule = form.read()
+      ordinances.publish(edit tx, clerk, ordinance, schedule, form.reviewed_count) catch failure {
+        if failure.client_code() != ordinances.stale_code { fail failure }
+        history = ordinances.history_of(edit tx, ordinance)
+        return review_page(ordinance, history, form, failure.public_message(), failure.status)
+      }
+
       http.redirect("/ordinances/{ordinance.id}")
     }
   }
 }
 
-fn review_page(ordinance: Ordinance, history: History, form: ScheduleForm) -> Response {
+fn review_page(
+  ordinance: Ordinance,
+  history: History,
+  form: ScheduleForm,
+  problem: Str? = none,
+  status: u16 = 200,
+) -> Response {
   // This is the history that `ordinances.publish` is proved to leave.
   claim before history_view.render(shown) {
     any ScheduleForm.read(given) returned added {
@@ -109,6 +125,7 @@ fn review_page(ordinance: Ordinance, history: History, form: ScheduleForm) -> Re
     "Review the schedule",
     """
       <p>For <a href="/ordinances/{ordinance.id}">{ordinance.name()}</a></p>
+      {forms.alert(problem)}
       <p class="alert">From {schedule.effective_on.text()}, each day will cost
       <strong>{money.show(schedule.daily_cents())}</strong>.
       Once it's published, a schedule can't be edited or removed.</p>
@@ -118,9 +135,11 @@ fn review_page(ordinance: Ordinance, history: History, form: ScheduleForm) -> Re
       <input type="hidden" name="effective_on" value="{form.effective_on}">
       <input type="hidden" name="fine" value="{form.fine}">
       <input type="hidden" name="cap" value="{form.cap}">
+      <input type="hidden" name="reviewed_count" value="{history.schedules.size}">
       <button name="step" value="publish">Publish</button>
       <button name="step" value="revise" class="quiet">Change it first</button>
       </form>
       """,
+    status,
   )
 }
