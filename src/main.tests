@@ -12,7 +12,7 @@ with scenarios
 // The test database accepts any client, so its password is empty.
 with Keys, KeyChecks = FakeKeys.with_keys([("DATABASE_URL", "".bytes)])
 
-fn with_server(inserts: [Sql] = [], scene: fn()) {
+pub fn with_server(inserts: [Sql] = [], scene: fn()) {
   settings = ["ADMIN_NAME=admin", "ADMIN_PASSWORD=admin-password-1"]
   test_db.run(main, database.Migrations.steps, settings: settings, inserts: inserts, scene)
 }
@@ -21,7 +21,7 @@ fn try_sign_in(name: Str, password: Str) -> Reply {
   anonymous().post("/sign-in", "name={name}&password={password}", :form)
 }
 
-fn signed_in(name: Str) -> TestClient {
+pub fn signed_in(name: Str) -> TestClient {
   as_user(name).with_login(try_sign_in(name, "{name}-password-1"))
 }
 
@@ -54,8 +54,10 @@ const noise: Sql = """
   """
 
 // The words of a page, without its tags and with single spaces.
-fn words(page: Reply) -> Text {
-  page.body.split('<').map(piece => piece.cut('>').1 else "").join(" ").words().list().join(" ")
+pub fn words(page: Reply) -> Text { words_in(page.body) }
+
+pub fn words_in(html: Str) -> Text {
+  html.split('<').map(piece => piece.cut('>').1 else "").join(" ").words().list().join(" ")
 }
 
 test "an ordinance's page shows when each schedule is in force, newest first" {
@@ -183,7 +185,7 @@ test "a review shows the history as it will be, and saves nothing" {
 }
 
 // Sends a review's hidden fields, as a browser does when Publish is pressed.
-fn press_publish(clerk: TestClient, review: Reply) -> Reply {
+pub fn press_publish(clerk: TestClient, review: Reply) -> Reply {
   action = between(review.body, `<form method="post" action="`, `"`)[0]
   fields = between(review.body, `<input type="hidden" `, ">").map(input => {
     (name, value) = (between(input, `name="`, `"`)[0], between(input, `value="`, `"`)[0])
@@ -194,7 +196,7 @@ fn press_publish(clerk: TestClient, review: Reply) -> Reply {
 }
 
 // Returns each part of `text` that follows a `start`, up to the next `end`.
-fn between(text: Str, start: Str, end: Str) -> List<Text> {
+pub fn between(text: Str, start: Str, end: Str) -> List<Text> {
   text.split_text(start).list()[1..].map(piece => copy piece.cut_text(end).0)
 }
 
