@@ -35,6 +35,7 @@ pub spec fn is_one_more(before: History, after: History, added: Schedule) -> Boo
 
 // Returns the history as it would be with one more schedule, or none if its date is taken.
 pub fn History.plus(self, added: Schedule) -> History? {
+  claim never panics
   claim (result is none) == any schedule in @schedules { schedule.first_day() == added.first_day() }
   claim if result is some(after) { after.schedules.size == @schedules.size + 1 }
   claim if result is some(after) {
@@ -42,7 +43,23 @@ pub fn History.plus(self, added: Schedule) -> History? {
   }
 
   if @schedules.any(schedule => schedule.effective_on == added.effective_on) { return none }
-  History { schedules: (@schedules + [added]).sorted_by(schedule => schedule.first_day()) }
+  prove every j in 0..@schedules.size {
+    every i in 0..j { @schedules[i].first_day() < @schedules[j].first_day() }
+  } by {
+    dates_rise(self, i, j)
+  }
+
+  prove every schedule in @schedules { schedule.first_day() != added.first_day() }
+  proof pigeonhole_in_range(
+    @schedules,
+    schedule => schedule.first_day(),
+    days.earliest,
+    days.latest + 1,
+  )
+  schedules = (@schedules + [added]).sorted_by(schedule => schedule.first_day())
+  prove (@schedules + [added]).all_distinct(schedule => schedule.first_day())
+  proof permutation_distinct(schedules, @schedules + [added], schedule => schedule.first_day())
+  History { schedules }
 }
 
 // A history is settled by which schedules it has.
@@ -99,6 +116,9 @@ pub data Period { schedule: Schedule, span: Span }
 
 // Returns none for the newest schedule, which is in force until another is added.
 pub fn Period.ends_on(self) -> Date? {
+  claim (result is none) == (@span.last == days.latest)
+  claim if result is some(date) { date.day_number() == @span.last }
+
   if @span.last == days.latest { none } else { Date.from_day_number(@span.last) }
 }
 

@@ -92,6 +92,7 @@ pub data Price {
 
 pub fn price(history: History, entered: [Span]) -> Price {
   spec schedules = history.schedules
+  claim never panics
   claim if result.total_cents is some(total) { total == owed(schedules, entered, days.latest + 1) }
 
   // The breakdown explains the whole total.
@@ -135,6 +136,8 @@ pub fn price(history: History, entered: [Span]) -> Price {
   }
 
   proof schedules_have_lines(history, entered, lines)
+  proof total_fits(schedules, entered, days.latest + 1)
+  prove every line in lines { line.cents >= 0 }
   prove if lines.first() is some(line) { covers(line.days.spans, line.days.spans[0].first) }
   total_cents: Int? = if lines.is_empty() { none } else { lines.sum(line => line.cents) }
   unpriced = if history.before_first() is some(span) { violated.during(span) } else { Days.of([]) }
@@ -182,6 +185,15 @@ proof fn nothing_owed(schedules: [Schedule], entered: [Span], to: Int) {
   claim owed(schedules, entered, to) == 0
 
   if to > days.earliest { nothing_owed(schedules, entered, to - 1) }
+}
+
+// No total is more than the largest fine on every day.
+proof fn total_fits(schedules: [Schedule], entered: [Span], to: Int) {
+  require to >= days.earliest
+  decreases to - days.earliest
+  claim owed(schedules, entered, to) <= 100_000_000_000 * (to - days.earliest)
+
+  if to > days.earliest { total_fits(schedules, entered, to - 1) }
 }
 
 // Across a line's period, what's owed grows by the same fine for each of the line's days.
