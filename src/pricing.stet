@@ -169,9 +169,18 @@ proof fn same_owed(before: History, after: History, added: Schedule, entered: [S
 
   if to <= days.earliest { return }
   same_owed(before, after, added, entered, to - 1)
-  if covers(entered, to - 1) and schedule_on(after.schedules, to - 1) is some(schedule) {
-    prove is_in_force(before.schedules, schedule, to - 1)
-    one_in_force(before, to - 1)
+
+  // Without this, the search takes most of 20 seconds.
+  if covers(entered, to - 1) { same_schedule_on(before, after, added, to - 1) }
+}
+
+proof fn same_schedule_on(before: History, after: History, added: Schedule, day: Int) {
+  require is_one_more(before, after, added), day < added.first_day()
+  claim schedule_on(after.schedules, day) == schedule_on(before.schedules, day)
+
+  if schedule_on(after.schedules, day) is some(schedule) {
+    prove is_in_force(before.schedules, schedule, day)
+    one_in_force(before, day)
   }
 }
 
