@@ -9,6 +9,13 @@ import ./typed_days
 
 // Returns the form with the price of what was typed, if anything was, and the page's status.
 pub fn render(history: History, typed: Str) -> (Html, u16) {
+  // What's shown is the price of all that was typed, by this history.
+  claim before breakdown(shown) {
+    any typed_days.read(given) returned spans {
+      given == typed and shown == pricing.price(history, spans)
+    }
+  }
+
   entered = typed_days.read(typed) catch bad {
     return (section(typed, forms.alert(bad.advice())), 400)
   }

@@ -22,3 +22,10 @@ expect read("1000000000.00") == 100_000_000_000
 
 expect read(each("", ".", "-1", "1,500", "1e3", "0.005", "1.2.3", "1000000000.01", "9".repeat(30)))
   is none
+
+test "any amount is read and shown to the cent" (cents: Cents) {
+  (whole, fraction) = (cents / 100, (cents % 100).zero_pad(2))
+  expect read("{whole}.{fraction}") == cents and read("${whole}") == whole * 100
+  expect read("{whole}.{fraction}1") is none
+  expect show(cents) == "${whole.with_commas()}.{fraction}"
+}

@@ -17,6 +17,11 @@ const separators = ascii_set("\r\n,;")
 
 // One bad entry fails them all, since a total that left it out would look right.
 pub fn read(typed: Str) -> List<Span> {
+  // No entry is skipped.
+  claim if succeeds {
+    result.size == typed.split_in(separators).count(piece => not unicode.trim(piece).is_empty())
+  }
+
   var spans = List<Span>()
   for piece in typed.split_in(separators) {
     entry = unicode.trim(piece)

@@ -26,4 +26,28 @@ test "an entry that could mean several things is refused" {
 
 expect read("2027-03-02 to 2027-03-01") fails BadEntry.backwards(_)
 
+// The calendar's rules, written out so that the test doesn't share the library's.
+fn is_leap(year: Int) -> Bool { year % 4 == 0 and (year % 100 != 0 or year % 400 == 0) }
+
+fn month_lengths(year: Int) -> List<Int> {
+  [31, if is_leap(year) { 29 } else { 28 }, 31, 30, 31, 30, 31, 31, 30, 31, 30, 31]
+}
+
+type Year = Int where 0 <= it <= 9999
+
+test "a date is read if the calendar has it, and a range counts both of its ends" (year: Year) {
+  (prefix, lengths) = (year.zero_pad(4), month_lengths(year))
+  for month in 0..=13 {
+    for day in [0, 1, 28, 29, 30, 31, 32] {
+      typed = "{prefix}-01-01 to {prefix}-{month.zero_pad(2)}-{day.zero_pad(2)}"
+      if 1 <= month <= 12 and 1 <= day <= lengths[month - 1] {
+        expect read(typed).map(each => each.last - each.first + 1)
+          == [lengths[..month - 1].sum() + day]
+      } else {
+        expect read(typed) fails BadEntry.unreadable(_)
+      }
+    }
+  }
+}
+
 test "what's shown reads back" (spans: List<Span>) { expect read(show(spans)) == spans }
