@@ -13,6 +13,8 @@ import ./layout
 type Admin = Staff<Text>
 
 pub fn add_routes(edit router: http.Router<Text>) {
+  claim before http.Router.adds(_, route, _) { route.entry is :staff }
+
   router.read("GET /clerks", (_: Admin) => clerks_page())
   router.with(members.slow, group => group.write("POST /clerks", add))
   router.change("POST /clerks/:id/remove", remove)

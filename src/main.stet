@@ -27,6 +27,11 @@ claim never uses Db.write except [ordinances.update]
 claim never uses ordinances.update except [ordinances.save_heading, ordinances.publish]
 
 fn add_routes(edit router: http.Router<Text>) {
+  // A visitor can sign in, and do nothing else that saves. So nobody can sign themselves up.
+  claim before http.Router.adds(_, route, _) {
+    not route.writes or route.entry is :credential | :staff or route.text == "POST /sign-in"
+  }
+
   router.ignore_idempotency_keys()  // Forms don't send them, and unique keys refuse a repeat.
   public_pages.add_routes(edit router)
   ordinance_forms.add_routes(edit router)

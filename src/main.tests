@@ -137,6 +137,16 @@ test "a bad name is refused, and the form keeps what was typed" {
   })
 }
 
+test "the longest code and title are accepted, counted in characters" {
+  with_server(() => {
+    (code, title) = ("§".repeat(100), "é".repeat(500))
+    body = "code={code.percent_encode()}&title={title.percent_encode()}"
+    expect signed_in("admin").post("/ordinances", body, :form).status() == 303
+    expect anonymous().get("/ordinances/1").contains("<h1>{code} {title}</h1>")
+    expect anonymous().get("/ordinances/1/history.csv").status() == 200
+  })
+}
+
 test "two ordinances never share a code, even if they're added at once" {
   with_server([noise], () => {
     (clerk, codes) = (signed_in("admin"), ["A-1", "a-1"])
@@ -401,6 +411,14 @@ test "a wrong password shows the form again, with the name" {
     reply = try_sign_in("admin", "a-guess")
     expect reply.status() == 401 and reply.body.contains(`value="admin"`)
     expect reply.contains("That name or password is wrong.") and not reply.contains("set-cookie")
+  })
+}
+
+test "a refused sign-in doesn't tell who has an account, or show the password" {
+  with_server(() => {
+    (known, unknown) = (try_sign_in("admin", "a-guess"), try_sign_in("nobody", "another-guess"))
+    expect unknown.status() == 401 and unknown.body.replace("nobody", "admin") == known.body
+    expect not known.contains("a-guess")
   })
 }
 
