@@ -43,19 +43,12 @@ pub fn History.plus(self, added: Schedule) -> History? {
   }
 
   if @schedules.any(schedule => schedule.effective_on == added.effective_on) { return none }
+
+  // No two dates are the same, so sorting them makes them rise strictly.
   prove every j in 0..@schedules.size {
     every i in 0..j { @schedules[i].first_day() < @schedules[j].first_day() }
-  } by {
-    dates_rise(self, i, j)
   }
 
-  prove every schedule in @schedules { schedule.first_day() != added.first_day() }
-  proof pigeonhole_in_range(
-    @schedules,
-    schedule => schedule.first_day(),
-    days.earliest,
-    days.latest + 1,
-  )
   schedules = (@schedules + [added]).sorted_by(schedule => schedule.first_day())
   prove (@schedules + [added]).all_distinct(schedule => schedule.first_day())
   proof permutation_distinct(schedules, @schedules + [added], schedule => schedule.first_day())

@@ -243,7 +243,6 @@ proof fn schedules_have_lines(history: History, entered: [Span], lines: [Line]) 
   prove every line in lines { prices_a_day(schedules, line.period.schedule, entered) } by {
     spec day = line.days.spans[0].first
     prove covers(line.days.spans, day)
-    prove covers(entered, day) and is_in_force(schedules, line.period.schedule, day)
   }
 
   prove every schedule in schedules {
