@@ -4,6 +4,7 @@
 - **What does the cap limit?** A day is fined once, however often it's entered, so the cap only matters when it's below the fine. A day costs the lower of the two. If the cap was meant for several offenses on one day, the calculator needs a count for each day.
 - **May a schedule be dated in the past, or before one that's already published?** Yes, for now. The town has to enter its old schedules, and a schedule dated far ahead mustn't block every change until then. It's in force until the next schedule's date. So a backdated schedule does change totals from its date on.
 - **How is a wrong schedule corrected?** A second schedule for the same date is refused, since it would edit the first in all but name. One dated the next day supersedes it, which leaves the wrong fine in force for one day.
+- **Must every schedule be reviewed?** The site's forms always go through a review, but a clerk's script may post a schedule without one, as when it enters the town's old schedules.
 - **Do hearing officers sign in?** No. The sheet has only what the public page shows, so anyone may download it.
 
 ## Rules that must always hold
@@ -13,6 +14,7 @@
 4. A published schedule is never edited or removed, only superseded.
 5. Adding a schedule changes no total for days before its effective date.
 6. Only a signed-in clerk can publish anything.
+7. An ordinance is never removed.
 
 ## Other rules
 - Amounts are typed and shown in dollars, and the sheet has cents. A fine or a cap is from $0 to a billion dollars, typed without commas or fractions of a cent. A fine of $0 is a price, unlike a day that has no schedule.
@@ -20,8 +22,8 @@
 - The calculator's entries are separated by lines, commas or semicolons, and a range includes both ends. If one entry is bad, nothing is priced.
 - The days go in the page's address, which has room for about 2,000 separate dates. A range may be of any length.
 - When some days aren't priced, the total says that it's for the priced days only.
-- A clerk is shown the history as it will be before they publish a schedule. If the ordinance gets another schedule meanwhile, nothing is saved and they're shown it again. A script that posts a schedule without a review isn't held to that.
-- An ordinance has a code of up to 100 characters, which is unique whatever its case, and a title of up to 500. A clerk may correct either. An ordinance is never removed, and may have no schedule yet.
+- A clerk is shown the history as it will be before they publish a schedule. If the ordinance gets another schedule meanwhile, nothing is saved and they're shown it again.
+- An ordinance has a code of up to 100 characters, which is unique whatever its case, and a title of up to 500. A clerk may correct either. An ordinance may have no schedule yet.
 - Ordinances are listed by code, with numbers in numeric order.
 - Any clerk may change any ordinance. A sign-in lasts twelve hours, and a new password ends the clerk's other sign-ins.
 - Nobody can sign themselves up. The admin chooses a clerk's first password, and so can sign in as them until they change it. A clerk who forgets theirs is removed and added again.

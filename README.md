@@ -29,20 +29,37 @@ For production, `stet release` writes the program to out/. Put it behind a proxy
 
 ## What's proved
 For any history and any days:
-- The total is the sum, over the distinct days entered, of the fine in force on each, with that day's cap applied. A day never costs more than its fine or its cap.
-- Each priced day is in the breakdown under the schedule in force on it, and the breakdown adds up to the total.
+- The total is the sum, over the distinct days entered, of the fine in force on each, with that day's cap applied. A day never costs more than its fine or its cap, and no total overflows.
+- The breakdown has one line for each schedule that prices a day, and no other, oldest first. Each priced day is under the schedule in force on it, and the lines add up to the total.
 - The days reported as not priced are exactly those entered that come before the first schedule. If no day is priced there's no total, and not a total of zero.
 - No day has two schedules in force.
 - Adding a schedule to a history changes no total for days before its effective date.
+- The calculator skips no entry: each one that isn't blank is read as a date or a range, or nothing is priced.
 
 For every change that the server makes to an ordinance:
 - It needs a signed-in clerk.
-- It doesn't edit or remove a published schedule, or put two on one date.
+- It doesn't edit or remove a published schedule, put two on one date, or remove the ordinance.
+- Only publishing changes a history. Adding or renaming an ordinance leaves its schedules alone.
+
+For publishing:
+- It adds the form's schedule to the ordinance's history, and nothing else, so earlier totals stand.
+- It leaves the history that a review of that schedule shows.
+- A valid schedule is turned down only if its date is taken, or the ordinance no longer has as many schedules as it had at the review. If it has as many, and has lost none, its history is the one that was reviewed.
+
+For the routes:
+- Every one that saves needs a sign-in, apart from signing in itself. Those on the page of clerks need the admin.
+
+### Where the proofs stop
+They're about histories, days and amounts as values, and about what a change does to one ordinance's rows once they're loaded. They don't reach the SQL, which dates and amounts a typed text stands for, or the text of a page or a sheet. So it's only tested that a page is given its own ordinance's schedules, and that the Publish button sends back what was reviewed. A schedule that's posted without a review is published without one. The server library is trusted to say who is signed in, and to lock, load and save the rows.
 
 ## What's checked as it runs
-The database also refuses to update or delete a schedule, or to hold two for one date, whichever program asks. A history is checked to be in date order each time it's loaded.
+The database also refuses to update or delete a schedule, to hold two for one date, to delete an ordinance or to empty either table, whichever program asks. A history is checked to be in date order each time it's loaded.
 
 ## What's only tested
-Reading typed dates and amounts, loading and saving rows, what the pages and the sheet show, signing in, managing clerks, and clerks publishing at the same time. test/largest.sh runs the built server on the largest fine over the whole calendar, and on 1,000 schedules with 2,000 separate days.
+- **From the forms to the figures.** src/public_pages.tests has a clerk review and publish generated schedules for three ordinances, through the real server and database. After each one, it compares every ordinance's history, breakdown, unpriced days and sheet with a model. That uses eight days around a leap day, and five amounts from $0 to the largest.
+- **Reading dates and amounts,** on generated years and amounts from their whole range, and on bad entries.
+- **Clerks publishing at the same time,** a review that's been overtaken, and a form that's sent twice.
+- **Signing in and managing clerks,** including that a refused sign-in's page doesn't tell who has an account.
+- **Size.** test/largest.sh runs the built server on the largest fine over the whole calendar, and on 1,000 schedules with 2,000 separate days.
 
 NOTES.md has the open questions about the spec, and the smaller rules.
