@@ -124,6 +124,17 @@ test "a clerk adds an ordinance, and corrects its name without touching its sche
   })
 }
 
+test "a number in a code is listed by its value, even if zeros come before it" {
+  with_server([noise], () => {
+    clerk = signed_in("admin")
+    for code in ["2024-12", "8.5", "2024-007"] {
+      expect clerk.post("/ordinances", "code={code}&title=T", :form).status() == 303
+    }
+
+    expect words(anonymous().get("/")).ends_with("8.04 Noise 8.5 T 2024-007 T 2024-12 T")
+  })
+}
+
 test "a bad name is refused, and the form keeps what was typed" {
   with_server(() => {
     clerk = signed_in("admin")
