@@ -19,15 +19,20 @@ Ordinances is tables.Shared { name = "ordinance" }
 type Schedules {}
 Schedules is tables.Shared { name = "schedule" }
 
-// They're in the order of the town's code, where 9.2 comes before 9.10.
+// They're in the order of the town's code, where 9.2 comes before 9.10. Of 9.2 and 9.02, the one
+// that was added first comes first.
 pub fn list() -> List<Ordinance> {
-  db.all<Ordinance>("select * from {Ordinances.rows()}").sorted_by(each => code_order(each.code))
+  db.all<Ordinance>("select * from {Ordinances.rows()} order by id")
+    .sorted_by(each => code_order(each.code))
 }
 
-// Splits a code into its numbers and its other characters. A number sorts by its length first.
+// Splits a code into its numbers and its other characters. A number sorts by its length first,
+// without the zeros that pad it.
 fn code_order(code: Str) -> List<(Int, List<u8>)> {
   code.lower_ascii().bytes.chunks_by(byte => byte.is_digit()).map(run => {
-    (if run[0].is_digit() { run.size } else { Int.max_value() }, copy run)
+    if not run[0].is_digit() { return (Int.max_value(), copy run) }
+    digits = run[run.skip(0, "0")..]
+    (digits.size, copy digits)
   })
 }
 
