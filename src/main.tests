@@ -168,6 +168,27 @@ test "two ordinances never share a code, even if they're added at once" {
   })
 }
 
+test "a code that looks just like another ordinance's is refused" {
+  with_server([noise], () => {
+    clerk = signed_in("admin")
+    expect clerk.post("/ordinances", "code=Sec.+9&title=Weeds", :form).status() == 303
+    for code in ["Sec.\u{a0}9", "Sec.  9", "Sec. 9\u{200b}"] {
+      for path in ["/ordinances", "/ordinances/1"] {
+        reply = clerk.post(path, "code={code.percent_encode()}&title=Weeds", :form)
+        expect reply.status() == 409 and reply.contains("Another ordinance has that code.")
+      }
+    }
+  })
+}
+
+test "a code or a title with nothing to see is refused" {
+  with_server(() => {
+    (clerk, unseen) = (signed_in("admin"), "\u{200b} \u{feff}".percent_encode())
+    expect clerk.post("/ordinances", "code={unseen}&title=Weeds", :form).status() == 400
+    expect clerk.post("/ordinances", "code=9&title={unseen}", :form).status() == 400
+  })
+}
+
 // ## Publishing
 
 fn publish(clerk: TestClient, effective_on: Str, fine: Str, cap: Str = "") -> Reply {
