@@ -23,8 +23,9 @@
 - The days go in the page's address, which has room for about 2,000 separate dates. A range may be of any length.
 - When some days aren't priced, the total says that it's for the priced days only.
 - A clerk is shown the history as it will be before they publish a schedule. If the ordinance gets another schedule meanwhile, nothing is saved and they're shown it again.
-- An ordinance has a code of up to 100 characters, which is unique whatever its case, and a title of up to 500. A clerk may correct either. An ordinance may have no schedule yet.
-- Ordinances are listed by code, with numbers in numeric order.
+- An ordinance has a code of up to 100 characters and a title of up to 500, and each needs a character that can be seen. A clerk may correct either. An ordinance may have no schedule yet.
+- A code is refused if it differs from another only in case, in the kind or number of its spaces, in characters that can't be seen, or in how an accent was typed.
+- Ordinances are listed by code, with numbers in numeric order, so 8.04 comes before 8.5.
 - Any clerk may change any ordinance. A sign-in lasts twelve hours, and a new password ends the clerk's other sign-ins.
 - Nobody can sign themselves up. The admin chooses a clerk's first password, and so can sign in as them until they change it. A clerk who forgets theirs is removed and added again.
 - Removing a clerk signs them out, and leaves what they published. An admin can't be removed.

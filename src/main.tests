@@ -181,6 +181,17 @@ test "a code that looks just like another ordinance's is refused" {
   })
 }
 
+test "of codes that look alike and are added at once, one is saved" {
+  with_server(() => {
+    (clerk, codes) = (signed_in("admin"), ["A+1", "A++1", "A%C2%A01"])
+    statuses = simulate(only: [], () => {
+      tasks.map_index(3, i => clerk.post("/ordinances", "code={codes[i]}&title=T", :form).status())
+    })
+
+    expect statuses.sorted() == [303, 409, 409]
+  })
+}
+
 test "a code or a title with nothing to see is refused" {
   with_server(() => {
     (clerk, unseen) = (signed_in("admin"), "\u{200b} \u{feff}".percent_encode())

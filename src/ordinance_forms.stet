@@ -7,6 +7,7 @@ import server/verbs { Verbs }
 import ./accounts { Clerk }
 import ./forms
 import ./layout
+import ./names
 import ./ordinances { Heading }
 
 pub fn add_routes(edit router: http.Router<Text>) {
@@ -30,7 +31,7 @@ fn HeadingForm.read(self) -> Heading {
 fn read_line(typed: Str, max_chars: Int) -> Text? {
   line = unicode.trim(typed)
   if line.char_list().any(char => char.is_unsafe_to_print()) { return none }
-  if 1 <= line.char_count() <= max_chars { line } else { none }
+  if names.key(line).is_empty() or line.char_count() > max_chars { none } else { line }
 }
 
 // `id` is none for a new ordinance.

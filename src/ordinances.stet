@@ -7,6 +7,7 @@ import server/db_group
 import server/tables
 import ./accounts { Clerk }
 import ./history { History, Schedule, is_one_more }
+import ./names
 
 // `code` is how the town cites it, such as "8.04.010".
 pub data Ordinance is Row { id: Int, code: Text, title: Text }
@@ -29,7 +30,7 @@ pub fn list() -> List<Ordinance> {
 // Splits a code into its numbers and its other characters. A number sorts by its length first,
 // without the zeros that pad it.
 fn code_order(code: Str) -> List<(Int, List<u8>)> {
-  code.lower_ascii().bytes.chunks_by(byte => byte.is_digit()).map(run => {
+  names.key(code).bytes.chunks_by(byte => byte.is_digit()).map(run => {
     if not run[0].is_digit() { return (Int.max_value(), copy run) }
     digits = run[run.skip(0, "0")..]
     (digits.size, copy digits)
@@ -38,6 +39,8 @@ fn code_order(code: Str) -> List<(Int, List<u8>)> {
 
 expect ["10.1", "9.10", "b-1", "9.2", "A-2", "9.2a"].sorted_by(code => code_order(code))
   == ["9.2", "9.2a", "9.10", "10.1", "A-2", "b-1"]
+
+expect code_order("§\u{a0}2") < code_order("§ 10")
 
 // Fails with 404 if there's none.
 pub fn find(edit tx: Tx, id: Int) -> Ordinance {
@@ -131,10 +134,12 @@ fn save_heading(edit tx: Tx, clerk: Clerk, id: Int, heading: Heading) {
   })
 }
 
-// A unique index enforces this too, but its refusal doesn't say what to mend.
+// The unique index knows less than `names.key` does. It's this read of every code that keeps two
+// clerks from taking one at once, since transactions are serializable.
 fn check_code_is_free(edit tx: Tx, id: Int, code: Str) {
-  holder = tx.one<Int>("select id from {Ordinances.rows()} where lower(code) = lower({code})")
-  if holder is some(other) and other != id {
+  key = names.key(code)
+  others = tx.all<Text>("select code from {Ordinances.rows()} where id <> {id}")
+  if others.any(other => names.key(other) == key) {
     fail error.conflict("Another ordinance has that code.")
   }
 }
