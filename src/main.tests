@@ -237,6 +237,13 @@ test "a review shows the history as it will be, and saves nothing" {
   })
 }
 
+test "a review says when the new fine ends, if a later schedule is already published" {
+  with_server([noise], () => {
+    review = ask_for_review(signed_in("admin"), "2026-03-01", "60")
+    expect words(review).contains("From 2026-03-01 through 2026-06-30, each day will cost $60.00")
+  })
+}
+
 // Sends a review's hidden fields, as a browser does when Publish is pressed.
 pub fn press_publish(clerk: TestClient, review: Reply) -> Reply {
   action = between(review.body, `<form method="post" action="`, `"`)[0]
