@@ -105,6 +105,14 @@ fn expected_notices(fines: [Fine], days: [Int]) -> List<Text> {
   ["{early.size.with_noun("day", "days")}. No schedule was in force on {dates(early)}."]
 }
 
+// A review promises a fine for just the days on which it will be in force.
+fn expected_promise(fines: [Fine], added: Fine) -> Text {
+  own = List.filled_by(calendar.size, day => day).filter(day => in_force(fines, day) == added)
+  last = own.last() else panic("a fine is in force on its own date")
+  through = if fines.last() == added { "" } else { " through {calendar[last]}" }
+  "From {calendar[own[0]]}{through}, each day will cost {dollars(added.charged())} "
+}
+
 fn expected_sheet(fines: [Fine], id: Int) -> List<Text> {
   var rows = List<Text>()
   for at, fine in fines {
@@ -183,8 +191,7 @@ fn compare_with_model(proposed: [Fine], entries: [Entry]) {
       } else {
         published.push(fine)
         expect table_rows(review.body) == expected_history(fines_of(published, fine.ordinance))
-        expect words(review)
-          .contains("From {calendar[fine.from]}, each day will cost {dollars(fine.charged())} ")
+        expect words(review).contains(expected_promise(fines_of(published, fine.ordinance), fine))
         expect press_publish(clerk, review).header("location") == "/ordinances/{fine.ordinance}"
       }
 
