@@ -22,7 +22,7 @@
 - The calculator's entries are separated by lines, commas or semicolons, and a range includes both ends. If one entry is bad, nothing is priced.
 - The days go in the page's address, which has room for about 2,000 separate dates. A range may be of any length.
 - When some days aren't priced, the total says that it's for the priced days only.
-- A clerk is shown the history as it will be before they publish a schedule. If the ordinance gets another schedule meanwhile, nothing is saved and they're shown it again.
+- Before they publish a schedule, a clerk is shown the days that it will price and the history as it will be. If the ordinance gets another schedule meanwhile, nothing is saved and they're shown it again.
 - An ordinance has a code of up to 100 characters and a title of up to 500, and each needs a character that can be seen. A clerk may correct either. An ordinance may have no schedule yet.
 - A code is refused if it differs from another only in case, in the kind or number of its spaces, in characters that can't be seen, or in how an accent was typed.
 - Ordinances are listed by code, with numbers in numeric order, so 8.04 comes before 8.5.

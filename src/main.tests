@@ -224,7 +224,7 @@ test "a review shows the history as it will be, and saves nothing" {
     (clerk, path) = (signed_in("admin"), "/ordinances/1/schedules")
     body = "effective_on=2026-03-01&fine=90&cap=60"
     review = clerk.post(path, body, :form)
-    expect words(review).contains("From 2026-03-01, each day will cost $60.00")
+    expect words(review).contains("From 2026-03-01 through 2026-06-30, each day will cost $60.00")
     expect words(review)
       .contains("2026-03-01 2026-06-30 $90.00 $60.00 $60.00 2026-01-01 2026-02-28")
     for field in [`"effective_on" value="2026-03-01"`, `"fine" value="90"`, `"cap" value="60"`] {

@@ -126,7 +126,7 @@ fn review_page(
     """
       <p>For <a href="/ordinances/{ordinance.id}">{ordinance.name()}</a></p>
       {forms.alert(problem)}
-      <p class="alert">From {schedule.effective_on.text()}, each day will cost
+      <p class="alert">From {dates_in_force(proposed, schedule)}, each day will cost
       <strong>{money.show(schedule.daily_cents())}</strong>.
       Once it's published, a schedule can't be edited or removed.</p>
       <h2>The history as it will be</h2>
@@ -142,4 +142,13 @@ fn review_page(
       """,
     status,
   )
+}
+
+// A schedule that's dated before another is in force only until that one starts.
+fn dates_in_force(history: History, schedule: Schedule) -> Text {
+  periods = history.periods()
+  period = periods.first_where(each => each.schedule == schedule)
+    else panic("the history under review has the new schedule")
+  last = period.ends_on() else return schedule.effective_on.text()
+  "{schedule.effective_on} through {last}"
 }
