@@ -86,30 +86,28 @@ spec fn Group.has_history(self, history: History) -> Bool {
     }
 }
 
-// Every change goes through here, so these are proved of each one, including any that's added.
-fn keep_rules(edit group: Group, change: pure fn(edit Group) fails error.Error) {
-  claim if succeeds and (old group).has_no_overlap() { group.has_no_overlap() }
-
-  // A published schedule is never edited or removed.
-  claim every id: Int {
-    if succeeds and (old group).schedules.get(id) is some(published) {
-      group.schedules.get(id) == some(published)
-    }
-  }
-
-  // An ordinance is never removed.
-  claim if succeeds and (old group).heading is not none { group.heading is not none }
-
-  // A new table won't compile until it's listed here. Decide what its rules are then.
-  Group { heading: _, schedules: _ } = group
-  change(edit group)
-}
-
-// Only the server library can make a Clerk, and only for a request that's signed in.
+// Every change goes through here. Only the server library can make a Clerk, and only for a request
+// that's signed in.
 pub fn update(edit tx: Tx, _: Clerk, id: Int, change: pure fn(edit Group) fails error.Error) {
   key = db_group.key(["{id}"])
   _ = db_group.update(edit tx, key, Group {}, Group.tables, Group.has_no_overlap, group => {
-    keep_rules(edit group, change)
+    // These are about all that happens between loading and saving, and are proved of each change,
+    // including any that's added.
+    claim if succeeds and (old group).has_no_overlap() { group.has_no_overlap() }
+
+    // A published schedule is never edited or removed.
+    claim every row_id: Int {
+      if succeeds and (old group).schedules.get(row_id) is some(published) {
+        group.schedules.get(row_id) == some(published)
+      }
+    }
+
+    // An ordinance is never removed.
+    claim if succeeds and (old group).heading is not none { group.heading is not none }
+
+    // A new table won't compile until it's listed here. Decide what its rules are then.
+    Group { heading: _, schedules: _ } = group
+    change(edit group)
   })
 }
 
