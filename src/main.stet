@@ -44,6 +44,9 @@ fn add_routes(edit router: http.Router<Text>) {
 // HOSTS lists the names that the server answers to, and DATABASE_URL names the database.
 // ADMIN_NAME and ADMIN_PASSWORD make the admin's account.
 fn main() {
+  // A new clerk has role 0, so the routes for staff are the admin's alone.
+  claim before http.serve(config: served) { served.staff_role > 0 }
+
   system.private_file_modes()
   host = settings.host("HOST") else "127.0.0.1"
   port = settings.port("PORT") else 8080
