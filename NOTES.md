@@ -1,10 +1,13 @@
 # Notes
 
 ## Open questions
+- **How does an admin lose access?** They can't. Starting with a new `ADMIN_NAME` adds a second admin, who can't remove the first, and a new `ADMIN_PASSWORD` changes nothing. So an admin who has left, or whose password was stolen, can go on publishing. The alternative is to let the admin named in the settings remove the others.
 - **What does the cap limit?** A day is fined once, however often it's entered, so the cap only matters when it's below the fine. A day costs the lower of the two. If the cap was meant for several offenses on one day, the calculator needs a count for each day.
 - **May a schedule be dated in the past, or before one that's already published?** Yes, for now. The town has to enter its old schedules, and a schedule dated far ahead mustn't block every change until then. It's in force until the next schedule's date. So a backdated schedule does change totals from its date on.
-- **How is a wrong schedule corrected?** A second schedule for the same date is refused, since it would edit the first in all but name. One dated the next day supersedes it, which leaves the wrong fine in force for one day.
-- **Must every schedule be reviewed?** The site's forms always go through a review, but a clerk's script may post a schedule without one, as when it enters the town's old schedules.
+- **How is a wrong schedule corrected?** A second schedule for the same date is refused, since it would edit the first in all but name. One dated the next day supersedes it, which leaves the wrong fine in force for one day, even if that day is years ahead. A mistyped year is worse: after a schedule for 0027-03-01, no later day can ever be reported as not priced. The alternatives are to refuse dates before a year that the town chooses, and to let a clerk withdraw a schedule that hasn't taken effect.
+- **Must every schedule be reviewed?** The site's forms always go through a review, but a clerk's script may post a schedule without one, as when it enters the town's old schedules. The alternative is to refuse a post that doesn't say how many schedules the ordinance has.
+- **Should an amount with three decimal places be refused?** It's accepted if it comes to whole cents, so 10.000 is ten dollars, though some people would mean ten thousand. The review shows $10.00.
+- **What if two clerks correct one ordinance's name at once?** The later save wins, for both the code and the title, so it can undo the earlier one with no warning. The alternative is to show the form again, as an overtaken review is.
 - **Do hearing officers sign in?** No. The sheet has only what the public page shows, so anyone may download it.
 
 ## Rules that must always hold
@@ -25,6 +28,7 @@
 - Before they publish a schedule, a clerk is shown the days that it will price and the history as it will be. If the ordinance gets another schedule meanwhile, nothing is saved and they're shown it again.
 - An ordinance has a code of up to 100 characters and a title of up to 500, and each needs a character that can be seen. A clerk may correct either. An ordinance may have no schedule yet.
 - A code is refused if it differs from another only in case, in the kind or number of its spaces, in characters that can't be seen, or in how an accent was typed.
+- An ordinance can have a few thousand schedules. At about 10,000, publishing another runs out of time and fails.
 - Ordinances are listed by code, with numbers in numeric order, so 8.04 comes before 8.5.
 - Any clerk may change any ordinance. A sign-in lasts twelve hours, and a new password ends the clerk's other sign-ins.
 - Nobody can sign themselves up. The admin chooses a clerk's first password, and so can sign in as them until they change it. A clerk who forgets theirs is removed and added again.

@@ -22,7 +22,7 @@ For production, `stet release` writes the program to out/. Put it behind a proxy
 | Setting | Meaning |
 |-|-|
 | `DATABASE_URL` | The Postgres database. The server creates its own tables |
-| `ADMIN_NAME`, `ADMIN_PASSWORD` | The admin's account, which is added the first time that the name is seen |
+| `ADMIN_NAME`, `ADMIN_PASSWORD` | The admin's account, which is added the first time that the name is seen. Changing these later doesn't reset its password or remove it |
 | `HOST`, `PORT` | Where to listen, by default 127.0.0.1 and 8080 |
 | `HOSTS` | The names that the site answers to |
 | `STET_BEHIND_PROXY` | Set it to `https` behind that proxy, which also marks the sign-in cookie as Secure |
@@ -43,14 +43,14 @@ For every change that the server makes to an ordinance:
 
 For publishing:
 - It adds the form's schedule to the ordinance's history, and nothing else, so earlier totals stand.
-- It leaves the history that a review of that schedule shows.
+- It leaves the history that a review of that schedule shows. The dates and the price in the review's opening sentence are only tested.
 - A valid schedule is turned down only if its date is taken, or the ordinance no longer has as many schedules as it had at the review. If it has as many, and has lost none, its history is the one that was reviewed.
 
 For the routes:
 - Every one that saves needs a sign-in, apart from signing in itself. Those on the page of clerks need the admin.
 
 ### Where the proofs stop
-They're about histories, days and amounts as values, and about what a change does to one ordinance's rows once they're loaded. They don't reach the SQL, which dates and amounts a typed text stands for, or the text of a page or a sheet. So it's only tested that a page is given its own ordinance's schedules, and that the Publish button sends back what was reviewed. A schedule that's posted without a review is published without one. The server library is trusted to say who is signed in, and to lock, load and save the rows.
+They're about histories, days and amounts as values, and about what a change does to one ordinance's rows once they're loaded. They don't reach the SQL, which dates and amounts a typed text stands for, or the text of a page or a sheet. So it's only tested that a page is given its own ordinance's schedules, and that the Publish button sends back what was reviewed. A schedule that's posted without a review is published without one. The proofs assume that a request doesn't run out of time, which publishing does at about 10,000 schedules for one ordinance. The server library is trusted to say who is signed in, and to lock, load and save the rows.
 
 ## What's checked as it runs
 The database also refuses to update or delete a schedule, to hold two for one date, to delete an ordinance or to empty either table, whichever program asks. A history is checked to be in date order each time it's loaded.
@@ -58,6 +58,7 @@ The database also refuses to update or delete a schedule, to hold two for one da
 ## What's only tested
 - **From the forms to the figures.** src/public_pages.tests has a clerk review and publish generated schedules for three ordinances, through the real server and database. After each one, it compares every ordinance's history, breakdown, unpriced days and sheet with a model. That uses eight days around a leap day, and five amounts from $0 to the largest.
 - **Reading dates and amounts,** on generated years and amounts from their whole range, and on bad entries.
+- **Ordinances' codes:** their order in the list, and that no two differ only in case, spacing or unseen characters, even if they're added at once.
 - **Clerks publishing at the same time,** a review that's been overtaken, and a form that's sent twice.
 - **Signing in and managing clerks,** including that a refused sign-in's page doesn't tell who has an account.
 - **Size.** test/largest.sh runs the built server on the largest fine over the whole calendar, and on 1,000 schedules with 2,000 separate days.
