@@ -12,12 +12,12 @@ with scenarios
 // The test database accepts any client, so its password is empty.
 with Keys, KeyChecks = FakeKeys.with_keys([("DATABASE_URL", "".bytes)])
 
-pub fn with_server(inserts: [Sql] = [], scene: fn()) {
-  settings = ["ADMIN_NAME=admin", "ADMIN_PASSWORD=admin-password-1"]
-  test_db.run(main, database.Migrations.steps, settings: settings, inserts: inserts, scene)
+pub fn with_server(inserts: [Sql] = [], admin: Str = "admin", scene: fn()) {
+  (name, password) = ("ADMIN_NAME={admin}", "ADMIN_PASSWORD={admin}-password-1")
+  test_db.run(main, database.Migrations.steps, settings: [name, password], inserts: inserts, scene)
 }
 
-fn try_sign_in(name: Str, password: Str) -> Reply {
+pub fn try_sign_in(name: Str, password: Str) -> Reply {
   anonymous().post("/sign-in", "name={name}&password={password}", :form)
 }
 
@@ -202,12 +202,12 @@ test "a code or a title with nothing to see is refused" {
 
 // ## Publishing
 
-fn publish(clerk: TestClient, effective_on: Str, fine: Str, cap: Str = "") -> Reply {
+pub fn publish(clerk: TestClient, effective_on: Str, fine: Str, cap: Str = "") -> Reply {
   body = "effective_on={effective_on}&fine={fine}&cap={cap}&step=publish"
   clerk.post("/ordinances/1/schedules", body, :form)
 }
 
-fn stored_schedules() -> Int { test_db.rows("select id from schedule").size }
+pub fn stored_schedules() -> Int { test_db.rows("select id from schedule").size }
 
 test "a new schedule supersedes the one before it from its date" {
   with_server([noise], () => {
@@ -260,7 +260,7 @@ pub fn between(text: Str, start: Str, end: Str) -> List<Text> {
   text.split_text(start).list()[1..].map(piece => copy piece.cut_text(end).0)
 }
 
-fn ask_for_review(clerk: TestClient, effective_on: Str, fine: Str) -> Reply {
+pub fn ask_for_review(clerk: TestClient, effective_on: Str, fine: Str) -> Reply {
   clerk.post("/ordinances/1/schedules", "effective_on={effective_on}&fine={fine}", :form)
 }
 
@@ -362,7 +362,7 @@ test "nobody but a signed-in clerk changes anything" {
 
 // ## The calculator
 
-fn calculate(typed: Str) -> Reply {
+pub fn calculate(typed: Str) -> Reply {
   anonymous().get("/ordinances/1?days={typed.percent_encode()}")
 }
 
@@ -499,13 +499,13 @@ test "a new password needs the old one, and ends the other sessions" {
   })
 }
 
-fn add_clerk(name: Str) -> TestClient {
+pub fn add_clerk(name: Str, admin: Str = "admin") -> TestClient {
   body = "name={name}&password={name}-password-1"
-  expect signed_in("admin").post("/clerks", body, :form).status() == 303
+  expect signed_in(admin).post("/clerks", body, :form).status() == 303
   signed_in(name)
 }
 
-fn removal_path(name: Str) -> Text {
+pub fn removal_path(name: Str) -> Text {
   id = test_db.rows("select id from st_member where login_name = {name}")[0][0]
   "/clerks/{id else panic("a member has an id")}/remove"
 }
