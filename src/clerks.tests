@@ -1,8 +1,9 @@
 // Who may remove whom, as admins follow one another on one database.
 import keys { FakeKeys }
 import sql
+import tasks
 import server/db
-import server/scenarios { TestClient, start }
+import server/scenarios { TestClient, move_clock, start, wait }
 import server/test_db
 import ./main {
   add_clerk, ask_for_review, between, calculate, press_publish, publish, removal_path, signed_in,
@@ -85,4 +86,202 @@ test "admins whom an older build added are in the order that they came" {
     expect post_removal(signed_in("amy"), "max") == 403
     expect post_removal(signed_in("amy"), "zed") == 303
   })
+}
+
+test "someone who has been removed changes nothing, by any form" {
+  with_server([ordinance], "first", () => {
+    (first, _) = (signed_in("first"), add_clerk("ann", "first"))
+    restart_with("second")
+    path = each(
+      "/ordinances",
+      "/ordinances/1",
+      "/ordinances/1/schedules",
+      "/clerks",
+      removal_path("ann"),
+      "/account/password",
+    )
+
+    body = [
+      "code=9&title=Forged&effective_on=2027-01-01&fine=1&step=publish",
+      "name=mole&password=mole-password-1&old_password=first-password-1&new_password=a-better-one",
+    ].join("&")
+
+    // The server lets this post in before the removal, and has the rest of it only afterward.
+    statuses = tasks.map_index(2, i => {
+      if i == 0 {
+        return first.with_slow_body(10s).post(path, body, :form).status()
+      }
+
+      wait(2s)
+      post_removal(signed_in("second"), "first")
+    })
+
+    expect statuses == [401, 303] and first.post(path, body, :form).status() == 401
+    expect test_db.rows("select name from st_member order by name") == [["ann"], ["second"]]
+    expect test_db.rows("select code from ordinance") == [["8.04"]] and stored_schedules() == 0
+  })
+}
+
+test "when admins remove each other at once, the newest is left" {
+  with_server([], "first", () => {
+    for name in ["second", "third"] { restart_with(name) }
+    names = ["first", "second", "third"]
+    (admins, paths) = (names.map(name => signed_in(name)), names.map(name => removal_path(name)))
+    statuses = simulate(only: [], () => {
+      tasks.map_index(9, i => admins[i / 3].post(paths[i % 3], "", :form).status())
+    })
+
+    expect statuses.count(status => status == 303) == 2
+    expect statuses.all(status => status is 303 | 401 | 403 | 404)
+    expect test_db.rows("select name from st_member") == [["third"]]
+  })
+}
+
+test "a start that's cut short never leaves the new admin below the old" {
+  with_server([], "first", () => {
+    first = signed_in("first")
+    simulate(only: [:crash, :lost_reply], () => restart_with("second"))
+    expect removable_by(first).is_empty()
+    restart_with("second")
+    expect removable_by(first).is_empty() and removable_by(signed_in("second")) == ["first"]
+  })
+}
+
+// ## A model
+
+// There are few names, so that they're often used again.
+type Name = first | ann | bo | cy
+
+// Picks one of the accounts that there have ever been, counting back from the latest.
+type Pick = Int where 0 <= it < 6
+
+type Step =
+  | restart(admin: Name, clock_is_behind: Bool)
+  | add(by: Pick, name: Name)
+  | remove(by: Pick, whom: Pick)
+  | publish(by: Pick)
+
+type Steps = List<Step> where 1 <= it.size <= 12
+
+// `client` signed in when the account was added, and is kept after it's removed.
+data Account {
+  name: Name,
+  is_admin: Bool,
+  client: TestClient,
+  removal: Text,
+  is_gone: Bool = false,
+}
+
+fn Account.new(name: Name, is_admin: Bool) -> Account {
+  Account { name, is_admin, client: signed_in(name.name), removal: removal_path(name.name) }
+}
+
+// The accounts are in the order that they were added. `named` is all that the settings have had.
+data Town { accounts: List<Account>, named: List<Name>, schedules: Int = 0 }
+
+fn Town.place(self, pick: Pick) -> Int { @accounts.size - 1 - pick % @accounts.size }
+
+fn Town.has(self, name: Name) -> Bool {
+  @accounts.any(account => account.name == name and not account.is_gone)
+}
+
+fn Town.status_of_removal(self, by: Int, whom: Int) -> Int {
+  if @accounts[by].is_gone { return 401 }
+  if not @accounts[by].is_admin { return 403 }
+  if @accounts[whom].is_gone { return 404 }
+  if @accounts[whom].is_admin and whom >= by { 403 } else { 303 }
+}
+
+fn Town.take_step(edit self, step: Step) {
+  match step {
+    :restart(admin, clock_is_behind) => {
+      if clock_is_behind { move_clock(0s - 10m) }
+      restart_with(admin.name)
+      if not @named.has(admin) and not @has(admin) { @accounts.push(Account(admin, true)) }
+      @named.push(admin)
+    }
+    :add(by, name) => {
+      Account { client, is_admin, is_gone, .. } = @accounts[@place(by)]
+      expected = if is_gone {
+        401
+      } else if not is_admin {
+        403
+      } else if @has(name) {
+        409
+      } else {
+        303
+      }
+
+      body = "name={name}&password={name}-password-1"
+      expect client.post("/clerks", body, :form).status() == expected
+      if expected == 303 { @accounts.push(Account(name, false)) }
+    }
+    :remove(by, whom) => {
+      (caller, target) = (@place(by), @place(whom))
+      expected = @status_of_removal(caller, target)
+      expect @accounts[caller].client.post(@accounts[target].removal, "", :form).status()
+        == expected
+      if expected == 303 { @accounts[target].is_gone = true }
+    }
+    :publish(by) => {
+      Account { client, is_gone, .. } = @accounts[@place(by)]
+      status = publish(client, "{2000 + @schedules}-01-01", "1").status()
+      expect status == if is_gone { 401 } else { 303 }
+      if not is_gone { @schedules += 1 }
+    }
+  }
+}
+
+fn Town.check(self) {
+  present = @accounts.filter(account => not account.is_gone)
+  expect test_db.rows("select id from st_member").size == present.size
+  expect stored_schedules() == @schedules
+
+  // The town always has an admin, and it's the newest.
+  newest = @accounts.last_where(account => account.is_admin) else panic("it started with one")
+  expect newest.client.get("/clerks").status() == 200
+
+  for by, account in @accounts {
+    if account.is_gone {
+      expect account.client.get("/account").header("location") == "/sign-in"
+    } else if account.is_admin {
+      allowed = List
+        .filled_by(@accounts.size, whom => whom)
+        .filter(whom => @status_of_removal(by, whom) == 303)
+      expect removable_by(account.client) == allowed.map(whom => "{@accounts[whom].name}").sorted()
+    } else {
+      expect account.client.get("/clerks").status() == 403
+    }
+  }
+}
+
+fn compare_with_model(steps: [Step]) {
+  with_server([ordinance], "first", () => {
+    var town = Town { accounts: [Account(:first, true)], named: [:first] }
+    for step in steps {
+      town.take_step(step)
+      town.check()
+    }
+  })
+}
+
+test "who may do what agrees with a model, over any restarts and removals" (steps: Steps) {
+  compare_with_model(steps)
+}
+
+test "an admin is the newest even if the server's clock was behind when they were added" {
+  compare_with_model([:restart(:ann, true), :remove(1, 0), :remove(0, 1)])
+}
+
+test "a removed admin's name can go to a clerk, and the settings don't promote them" {
+  compare_with_model([
+    :restart(:ann, false),
+    :remove(0, 1),
+    :add(0, :first),
+    :restart(:first, false),
+  ])
+}
+
+test "a clerk who is removed while the settings name them doesn't come back as an admin" {
+  compare_with_model([:add(0, :ann), :restart(:ann, false), :remove(1, 0), :restart(:ann, false)])
 }
