@@ -1,7 +1,6 @@
 # Notes
 
 ## Open questions
-- **How does an admin lose access?** They can't. Starting with a new `ADMIN_NAME` adds a second admin, who can't remove the first, and a new `ADMIN_PASSWORD` changes nothing. So an admin who has left, or whose password was stolen, can go on publishing. The alternative is to let the admin named in the settings remove the others.
 - **What does the cap limit?** A day is fined once, however often it's entered, so the cap only matters when it's below the fine. A day costs the lower of the two. If the cap was meant for several offenses on one day, the calculator needs a count for each day.
 - **May a schedule be dated in the past, or before one that's already published?** Yes, for now. The town has to enter its old schedules, and a schedule dated far ahead mustn't block every change until then. It's in force until the next schedule's date. So a backdated schedule does change totals from its date on.
 - **How is a wrong schedule corrected?** A second schedule for the same date is refused, since it would edit the first in all but name. One dated the next day supersedes it, which leaves the wrong fine in force for one day, even if that day is years ahead. A mistyped year is worse: after a schedule for 0027-03-01, no later day can ever be reported as not priced. The alternatives are to refuse dates before a year that the town chooses, and to let a clerk withdraw a schedule that hasn't taken effect.
@@ -18,6 +17,9 @@
 5. Adding a schedule changes no total for days before its effective date.
 6. Only a signed-in clerk can publish anything.
 7. An ordinance is never removed.
+8. Someone who has been removed can change nothing, even from a page that they already had open.
+9. The town always has an admin: the newest one can't be removed, by anyone.
+10. Removing someone changes no schedule and no total.
 
 ## Other rules
 - Amounts are typed and shown in dollars, and the sheet has cents. A fine or a cap is from $0 to a billion dollars, typed without commas or fractions of a cent. A fine of $0 is a price, unlike a day that has no schedule.
@@ -31,5 +33,8 @@
 - An ordinance can have a few thousand schedules. At about 10,000, publishing another runs out of time and fails.
 - Ordinances are listed by code, with numbers in numeric order, so 8.04 comes before 8.5.
 - Any clerk may change any ordinance. A sign-in lasts twelve hours, and a new password ends the clerk's other sign-ins.
-- Nobody can sign themselves up. The admin chooses a clerk's first password, and so can sign in as them until they change it. A clerk who forgets theirs is removed and added again.
-- Removing a clerk signs them out, and leaves what they published. An admin can't be removed.
+- Nobody can sign themselves up. An admin chooses a clerk's first password, and so can sign in as them until they change it. A clerk who forgets theirs is removed and added again.
+- An admin may remove any clerk, and any admin who was added before them. A post that tries to remove themselves or a later admin gets 403.
+- Removing someone ends their sign-ins at once, and leaves what they published and the clerks whom they added.
+- Admins whom a database had before they could be removed are in the order of the server's clock when each was added. For later ones the clock doesn't matter.
+- A name in the settings never makes an admin of a clerk, and never brings back a removed admin.

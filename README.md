@@ -4,7 +4,7 @@ An HTTP service that publishes a town's ordinance penalty schedules as pages, an
 
 - **Anyone** can read an ordinance's history, download it as a CSV sheet, and price a violation. The calculator takes dates and ranges, prices each day by the schedule in force that day, and breaks the total down by schedule.
 - **Clerks** sign in to add ordinances and publish schedules. A schedule has an effective date, a fine per day and an optional cap per day, and is in force until the next one's date.
-- **The admin** is a clerk who also adds and removes the others.
+- **Admins** are clerks who also add and remove clerks. An admin may remove any admin who was added before them.
 
 ## Running it
 Build it with `stet build`. With Postgres 14 or later installed, this runs it at http://127.0.0.1:8080, on a development database:
@@ -22,10 +22,19 @@ For production, `stet release` writes the program to out/. Put it behind a proxy
 | Setting | Meaning |
 |-|-|
 | `DATABASE_URL` | The Postgres database. The server creates its own tables |
-| `ADMIN_NAME`, `ADMIN_PASSWORD` | The admin's account, which is added the first time that the name is seen. Changing these later doesn't reset its password or remove it |
+| `ADMIN_NAME`, `ADMIN_PASSWORD` | An admin's account, which is added the first time that the name is seen, unless a clerk has that name. Changing these later doesn't reset its password or remove it |
 | `HOST`, `PORT` | Where to listen, by default 127.0.0.1 and 8080 |
 | `HOSTS` | The names that the site answers to |
 | `STET_BEHIND_PROXY` | Set it to `https` behind that proxy, which also marks the sign-in cookie as Secure |
+
+### Replacing an admin
+Do this when an admin leaves, or their password is lost or stolen.
+1. Set `ADMIN_NAME` to a name that nobody has and that has never been in the settings, and `ADMIN_PASSWORD` to a new password. Any other name adds nobody.
+2. Restart the site, and sign in as the new admin under "For clerks". If you can't, the name was in use or the password was refused, so look at the log and try again.
+3. Open "Manage clerks", and press Remove beside the old admin. Until then they keep their access.
+4. The clerks whom they added stay, so remove any that you don't know. If the old admin may still know a clerk's password, remove that clerk and add them again.
+
+What the old admin published stays. Starting with their name in the settings doesn't bring them back.
 
 ## What's proved
 For any history and any days:
@@ -47,7 +56,7 @@ For publishing:
 - A valid schedule is turned down only if its date is taken, or the ordinance no longer has as many schedules as it had at the review. If it has as many, and has lost none, its history is the one that was reviewed.
 
 For the routes:
-- Every one that saves needs a sign-in, apart from signing in itself. Those on the page of clerks need the admin.
+- Every one that saves needs a sign-in, apart from signing in itself. Those on the page of clerks need an admin.
 
 ### Where the proofs stop
 They're about histories, days and amounts as values, and about what a change does to one ordinance's rows once they're loaded. They don't reach the SQL, which dates and amounts a typed text stands for, or the text of a page or a sheet. So it's only tested that a page is given its own ordinance's schedules, and that the Publish button sends back what was reviewed. A schedule that's posted without a review is published without one. The proofs assume that a request doesn't run out of time, which publishing does at about 10,000 schedules for one ordinance. The server library is trusted to say who is signed in, and to lock, load and save the rows.
@@ -61,6 +70,7 @@ The database also refuses to update or delete a schedule, to hold two for one da
 - **Ordinances' codes:** their order in the list, and that no two differ only in case, spacing or unseen characters, even if they're added at once.
 - **Clerks publishing at the same time,** a review that's been overtaken, and a form that's sent twice.
 - **Signing in and managing clerks,** including that a refused sign-in's page doesn't tell who has an account.
+- **Which admin may remove which.** src/clerks.tests compares generated restarts, additions and removals with a model. It also tests that the newest admin stays, that a removal changes no schedule, and that someone who is removed saves nothing, even by a post that's under way. test/admins.sh starts four copies at once, each with its own admin.
 - **Size.** test/largest.sh runs the built server on the largest fine over the whole calendar, and on 1,000 schedules with 2,000 separate days.
 
 NOTES.md has the open questions about the spec, and the smaller rules.

@@ -11,7 +11,8 @@ import ./layout
 
 pub type Clerk = SignedIn<Text>
 
-// An admin is a clerk who also manages the others.
+// An admin is a clerk who also manages the others. Each is added with this role, which the
+// database raises above every earlier admin's (`rank_admins` in database.stet).
 pub const admin_role = 1
 
 pub fn add_routes(edit router: http.Router<Text>) {

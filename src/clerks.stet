@@ -1,4 +1,4 @@
-// The page where an admin adds and removes clerks.
+// The page where an admin adds and removes clerks, and removes earlier admins.
 import markup
 import server/db { Tx }
 import server/http { Response, Staff }
@@ -15,15 +15,15 @@ type Admin = Staff<Text>
 pub fn add_routes(edit router: http.Router<Text>) {
   claim before http.Router.adds(_, route, _) { route.entry is :staff }
 
-  router.read("GET /clerks", (_: Admin) => clerks_page())
+  router.read("GET /clerks", (admin: Admin) => clerks_page(admin))
   router.with(members.slow, group => group.write("POST /clerks", add))
   router.change("POST /clerks/:id/remove", remove)
 }
 
-fn clerks_page(name: Str = "", problem: Str? = none, status: u16 = 200) -> Response {
-  rows = members_sql.list().items.map(row)
+fn clerks_page(admin: Admin, name: Str = "", problem: Str? = none, status: u16 = 200) -> Response {
+  rows = members_sql.list().items.map(member => row(admin, member))
   content: Html = """
-    <table><thead><tr><th>Name</th><th></th></tr></thead><tbody>{rows}</tbody></table>
+    <table><thead><tr><th>Name</th><th>Role</th><th></th></tr></thead><tbody>{rows}</tbody></table>
     <h2>Add a clerk</h2>
     {forms.alert(problem)}
     <form method="post" action="/clerks">
@@ -36,30 +36,36 @@ fn clerks_page(name: Str = "", problem: Str? = none, status: u16 = 200) -> Respo
   layout.respond("Clerks", content, status)
 }
 
-fn row(member: Member) -> Html {
-  if member.role >= admin_role { return "<tr><td>{member.name}</td><td>Admin</td></tr>" }
+fn row(admin: Admin, member: Member) -> Html {
+  role = if member.role >= admin_role { "Admin" } else { "Clerk" }
+  button = if member.role < admin.role { remove_button(member) } else { "" }
+  "<tr><td>{member.name}</td><td>{role}</td><td>{button}</td></tr>"
+}
+
+fn remove_button(member: Member) -> Html {
   """
-    <tr><td>{member.name}</td><td><form method="post" action="/clerks/{member.id}/remove">
-    <button class="quiet">Remove</button></form></td></tr>
+    <form method="post" action="/clerks/{member.id}/remove">
+    <button class="quiet">Remove</button></form>
     """
 }
 
 data NewClerk is http.Form { name: Text, password: Text }
 
-fn add(_: Admin, form: NewClerk) -> Response {
+fn add(admin: Admin, form: NewClerk) -> Response {
   {
     hash = members.hash_password(form.password, database.accounts)
     db.transaction(tx => {
       _ = members.add_account(edit tx, form.name, hash, database.accounts)
     })
   } catch failure {
-    return clerks_page(form.name, forms.refusal(failure), failure.status)
+    return clerks_page(admin, form.name, forms.refusal(failure), failure.status)
   }
 
   http.redirect("/clerks")
 }
 
-// This signs them out, and leaves what they published. The library refuses to remove an admin.
+// This signs them out, and leaves what they published and the clerks whom they added. The library
+// refuses with 403 unless the caller outranks them.
 fn remove(admin: Admin, edit tx: Tx, id: Str) -> Response {
   members.remove_account(edit tx, id, members.as_staff(admin), database.accounts)
   http.redirect("/clerks")

@@ -2,9 +2,10 @@
 import keys { FakeKeys }
 import sql
 import tasks
-import server/db
-import server/scenarios { TestClient, move_clock, start, wait }
+import server/db { Schema }
+import server/scenarios { TestClient, as_user, move_clock, start, wait }
 import server/test_db
+import ./database
 import ./main {
   add_clerk, ask_for_review, between, calculate, press_publish, publish, removal_path, signed_in,
   stored_schedules, try_sign_in, with_server, words,
@@ -67,24 +68,36 @@ test "a new admin removes the old one, who then stays out" {
   })
 }
 
-test "admins whom an older build added are in the order that they came" {
-  with_server([], "zed", () => {
-    for name in ["amy", "max"] { restart_with(name) }
+// An older build gave every admin the same role. By their ids, zed came first, and then amy and
+// max.
+const old_members: Sql = """
+  insert into st_member (id, name, login_name, role, stamp) values
+    ('m0668000000000003aaaaaaaaaaaaaaaa', 'max', 'max', 1, 'x'),
+    ('m0668000000000001cccccccccccccccc', 'zed', 'zed', 1, 'x'),
+    ('m0668000000000004aaaaaaaaaaaaaaaa', 'ann', 'ann', 0, 'x'),
+    ('m0668000000000002bbbbbbbbbbbbbbbb', 'amy', 'amy', 1, 'x')
+  """
 
-    // An older build gave every admin the same role.
+test "admins whom an older build added are in the order that they came" {
+  with_server([old_members], "bea", database.Migrations.steps[..10], () => {
+    // Only a hash from this run can match, so they all get bea's.
     with db.Pool = db.new_pool(), db.Db = test_db.of_scene() {
-      expect db.execute("update st_member set role = 1") == 3
+      _ = db.execute(
+        "update st_member set stamp = (select stamp from st_member where name = 'bea')"
+      )
     }
 
-    restart_with(each("zed", "max"))
-    expect removable_by(signed_in("zed")).is_empty()
-    expect removable_by(signed_in("amy")) == ["zed"]
-    expect removable_by(signed_in("max")) == ["amy", "zed"]
+    [zed, amy, max, ann] = ["zed", "amy", "max", "ann"].map(name => {
+      as_user(name).with_login(try_sign_in(name, "bea-password-1"))
+    }) else panic("there are four")
 
-    restart_with("bea")
-    expect removable_by(signed_in("bea")) == ["amy", "max", "zed"]
-    expect post_removal(signed_in("amy"), "max") == 403
-    expect post_removal(signed_in("amy"), "zed") == 303
+    restart_with(each("zed", "max"))
+    expect ann.get("/clerks").status() == 403
+    expect removable_by(zed) == ["ann"]
+    expect removable_by(amy) == ["ann", "zed"]
+    expect removable_by(max) == ["amy", "ann", "zed"]
+    expect removable_by(signed_in("bea")) == ["amy", "ann", "max", "zed"]
+    expect post_removal(amy, "max") == 403 and post_removal(amy, "zed") == 303
   })
 }
 
@@ -107,6 +120,7 @@ test "someone who has been removed changes nothing, by any form" {
     ].join("&")
 
     // The server lets this post in before the removal, and has the rest of it only afterward.
+    // The library answers that with 503, as it does after a sign-out.
     statuses = tasks.map_index(2, i => {
       if i == 0 {
         return first.with_slow_body(10s).post(path, body, :form).status()
@@ -116,9 +130,31 @@ test "someone who has been removed changes nothing, by any form" {
       post_removal(signed_in("second"), "first")
     })
 
-    expect statuses == [401, 303] and first.post(path, body, :form).status() == 401
+    expect statuses == [503, 303] and first.post(path, body, :form).status() == 401
     expect test_db.rows("select name from st_member order by name") == [["ann"], ["second"]]
     expect test_db.rows("select code from ordinance") == [["8.04"]] and stored_schedules() == 0
+  })
+}
+
+test "a post that races its sender's removal is never saved after it" {
+  with_server([ordinance], "first", () => {
+    first = signed_in("first")
+    restart_with("second")
+    (second, path) = (signed_in("second"), each("/ordinances/1/schedules", "/clerks"))
+    body = "effective_on=2027-01-01&fine=1&step=publish&name=mole&password=mole-password-1"
+    counts = simulate(only: [], () => {
+      tasks.map_index(2, i => {
+        if i == 0 {
+          _ = first.post(path, body, :form)
+        } else {
+          expect post_removal(second, "first") == 303
+        }
+
+        stored_schedules() + test_db.rows("select id from st_member where name = 'mole'").size
+      })
+    })
+
+    expect counts[0] == counts[1]
   })
 }
 

@@ -44,5 +44,26 @@ pub Migrations is db.Schema {
     db_rules.on_delete("schedule_is_never_removed", "schedule", "false"),
     db_group.create_table,
     db_rules.on_delete("ordinance_is_never_removed", "ordinance", "false"),
+
+    // The library lets staff remove only those whose role is lower. So an admin who's added, with
+    // role 1, is raised above all the others. Two can't tie, since transactions are serializable.
+    // A member's id goes by their server's clock, so it only orders the admins who are already
+    // here.
+    db.step(
+      "rank_admins",
+      """
+        create function rank_new_admin() returns trigger language plpgsql
+        set search_path from current as $$
+        begin
+          new.role := greatest(new.role, (select max(role) from st_member)) + 1;
+          return new;
+        end $$;
+        create trigger rank_new_admin before insert on st_member
+        for each row when (new.role = 1) execute function rank_new_admin();
+        update st_member set role = 1 + admin.place
+        from (select id, row_number() over (order by id) as place from st_member where role > 0) admin
+        where st_member.id = admin.id
+        """,
+    ).ignorable(),
   ]
 }

@@ -42,9 +42,9 @@ fn add_routes(edit router: http.Router<Text>) {
 }
 
 // HOSTS lists the names that the server answers to, and DATABASE_URL names the database.
-// ADMIN_NAME and ADMIN_PASSWORD make the admin's account.
+// ADMIN_NAME and ADMIN_PASSWORD make an admin's account, the first time that the name is seen.
 fn main() {
-  // A new clerk has role 0, so the routes for staff are the admin's alone.
+  // A new clerk has role 0, so the routes for staff are the admins' alone.
   claim before http.serve(config: served) { served.staff_role > 0 }
 
   system.private_file_modes()

@@ -12,9 +12,14 @@ with scenarios
 // The test database accepts any client, so its password is empty.
 with Keys, KeyChecks = FakeKeys.with_keys([("DATABASE_URL", "".bytes)])
 
-pub fn with_server(inserts: [Sql] = [], admin: Str = "admin", scene: fn()) {
+pub fn with_server(
+  inserts: [Sql] = [],
+  admin: Str = "admin",
+  migrated: [db.Step] = database.Migrations.steps,
+  scene: fn(),
+) {
   (name, password) = ("ADMIN_NAME={admin}", "ADMIN_PASSWORD={admin}-password-1")
-  test_db.run(main, database.Migrations.steps, settings: [name, password], inserts: inserts, scene)
+  test_db.run(main, migrated, settings: [name, password], inserts: inserts, scene)
 }
 
 pub fn try_sign_in(name: Str, password: Str) -> Reply {
