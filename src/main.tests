@@ -331,6 +331,47 @@ test "a bad schedule is refused, and so is a second one for a date" {
   })
 }
 
+// Ordinance 1, with only $75 from 2026-07-01.
+const weeds: Sql = """
+  insert into ordinance (code, title) values ('8.08', 'Weeds');
+  insert into schedule (ordinance_id, effective_on, fine_cents) values (1, '2026-07-01', 7500)
+  """
+
+test "a date before 1600 is refused, and the form keeps what was typed" {
+  with_server([weeds], () => {
+    clerk = signed_in("admin")
+    for date in ["0027-03-01", "1599-12-31"] {
+      for reply in [ask_for_review(clerk, date, "500"), publish(clerk, date, "500")] {
+        expect reply.status() == 400 and words(reply).contains("1600-01-01")
+        expect reply.body.contains("value=\"{date}\"") and reply.body.contains(`value="500"`)
+      }
+    }
+
+    expect calculate("2026-06-30").contains("There's no total") and stored_schedules() == 1
+
+    expect press_publish(clerk, ask_for_review(clerk, "1600-01-01", "5")).status() == 303
+    shown = words(calculate("1599-12-31 to 1600-01-02"))
+    expect shown.contains("Not priced: 1 day.")
+    expect shown.ends_with("Total for the priced days only 2 $10.00")
+  })
+}
+
+test "a schedule from before 1600 that's already stored is shown, and prices days" {
+  stored: Sql = """
+    insert into ordinance (code, title) values ('1', 'Largest');
+    insert into schedule (ordinance_id, effective_on, fine_cents)
+    values (1, '0001-01-01', 100000000000)
+    """
+  with_server([stored], () => {
+    shown = words(calculate("0000-01-01 to 9999-12-31"))
+    expect shown.contains("Not priced: 366 days") and shown.ends_with("$3,652,059,000,000,000.00")
+
+    expect publish(signed_in("admin"), "2027-01-01", "1").status() == 303
+    expect words(anonymous().get("/ordinances/1")).contains("0001-01-01 2026-12-31")
+    expect anonymous().get("/ordinances/1/history.csv").contains("0001-01-01,2026-12-31")
+  })
+}
+
 test "when schedules are published at once, each date gets exactly one" {
   with_server([noise], () => {
     (clerk, dates) = (signed_in("admin"), ["2027-01-01", "2027-02-01"])
