@@ -151,6 +151,8 @@ pub fn publish(
   schedule: Schedule,
   reviewed_count: Int?,
 ) {
+  // This is about new schedules. One that's already stored may be earlier.
+  proved require schedule.effective_on.year >= 1600
   claim before update(_, _, id, _) { id == ordinance.id }
   claim if succeeds { update returned _ }
 

@@ -37,6 +37,14 @@ fn ScheduleForm.read(self) -> Schedule {
 
 // Postgres has no year 0, though a Date does.
 fn read_date(typed: Str) -> Date {
+  // Every real date from 1600-01-01 on is taken as it was typed, and nothing else is.
+  claim if Date.parse(typed.trim()) is some(date)
+      and date >= Date { year: 1600, month: 1, day: 1 } {
+    succeeds and result == date
+  } else {
+    fails
+  }
+
   if Date.parse(typed.trim()) is some(date) and date.year >= 1 { return date }
   fail error.bad_request("Enter the effective date as a real date, in the form 2027-03-01.")
 }
