@@ -53,6 +53,7 @@ For every change that the server makes to an ordinance:
 For publishing:
 - It adds the form's schedule to the ordinance's history, and nothing else, so earlier totals stand.
 - It leaves the history that a review of that schedule shows. The dates and the price in the review's opening sentence are only tested.
+- It never adds a schedule that takes effect before 1600-01-01.
 - A valid schedule is turned down only if its date is taken, or the ordinance no longer has as many schedules as it had at the review. If it has as many, and has lost none, its history is the one that was reviewed.
 
 For the routes:
@@ -71,6 +72,6 @@ The database also refuses to update or delete a schedule, to hold two for one da
 - **Clerks publishing at the same time,** a review that's been overtaken, and a form that's sent twice.
 - **Signing in and managing clerks,** including that a refused sign-in's page doesn't tell who has an account.
 - **Which admin may remove which.** src/clerks.tests compares generated restarts, additions and removals with a model. It also tests that the newest admin stays, that a removal changes no schedule, and that someone who is removed saves nothing, even by a post that's under way. test/admins.sh starts four copies at once, each with its own admin.
-- **Size.** test/largest.sh runs the built server on the largest fine over the whole calendar, and on 1,000 schedules with 2,000 separate days.
+- **Size.** test/largest.sh runs the built server on the largest fine from 1600 to 9999, and on 1,000 schedules with 2,000 separate days.
 
 NOTES.md has the open questions about the spec, and the smaller rules.

@@ -307,12 +307,12 @@ test "of the reviews of one history that are published at once, one is saved" {
 test "a schedule that's dated far ahead doesn't block earlier ones" {
   with_server([noise], () => {
     clerk = signed_in("admin")
-    for date in ["9999-12-31", "2027-01-01", "0001-01-01"] {
+    for date in ["9999-12-31", "2027-01-01", "1600-01-01"] {
       expect publish(clerk, date, "1").status() == 303
     }
 
     shown = words(anonymous().get("/ordinances/1"))
-    expect shown.contains("2027-01-01 9999-12-30") and shown.contains("0001-01-01 2025-12-31")
+    expect shown.contains("2027-01-01 9999-12-30") and shown.contains("1600-01-01 2025-12-31")
   })
 }
 

@@ -35,7 +35,9 @@ fn ScheduleForm.read(self) -> Schedule {
   }
 }
 
-// Postgres has no year 0, though a Date does.
+// An earlier date is most likely a half-typed year, and a schedule can't be withdrawn.
+const earliest_date = Date { year: 1600, month: 1, day: 1 }
+
 fn read_date(typed: Str) -> Date {
   // Every real date from 1600-01-01 on is taken as it was typed, and nothing else is.
   claim if Date.parse(typed.trim()) is some(date)
@@ -45,8 +47,15 @@ fn read_date(typed: Str) -> Date {
     fails
   }
 
-  if Date.parse(typed.trim()) is some(date) and date.year >= 1 { return date }
-  fail error.bad_request("Enter the effective date as a real date, in the form 2027-03-01.")
+  date = Date.parse(typed.trim())
+    else fail error.bad_request("Enter the effective date as a real date, in the form 2027-03-01.")
+  if date < earliest_date {
+    fail error.bad_request(
+      "Enter the effective date with its whole year. The earliest allowed is 1600-01-01."
+    )
+  }
+
+  date
 }
 
 fn read_amount(name: Literal, typed: Str) -> Cents {
