@@ -372,6 +372,27 @@ test "a schedule from before 1600 that's already stored is shown, and prices day
   })
 }
 
+test "an amount with more than two digits after its point is refused, as one with a comma is" {
+  with_server([weeds], () => {
+    clerk = signed_in("admin")
+    for fine in ["1,500", "1.500", "10.000"] {
+      for reply in [ask_for_review(clerk, "2027-01-01", fine), publish(clerk, "2027-01-01", fine)] {
+        expect reply.status() == 400 and reply.contains("Enter the fine in dollars")
+        expect reply.body.contains("value=\"{fine}\"")
+      }
+    }
+
+    capped = publish(clerk, "2027-01-01", "50", "25.000")
+    expect capped.status() == 400 and capped.contains("Enter the cap in dollars")
+    expect stored_schedules() == 1
+
+    for (fine, shown) in [("1500", "$1,500.00"), ("1.5", "$1.50"), ("$1.50", "$1.50")] {
+      expect words(ask_for_review(clerk, "2027-01-01", fine))
+        .contains("each day will cost {shown} ")
+    }
+  })
+}
+
 test "when schedules are published at once, each date gets exactly one" {
   with_server([noise], () => {
     (clerk, dates) = (signed_in("admin"), ["2027-01-01", "2027-02-01"])
