@@ -29,3 +29,17 @@ test "any amount is read and shown to the cent" (cents: Cents) {
   expect read("{whole}.{fraction}1") is none
   expect show(cents) == "${whole.with_commas()}.{fraction}"
 }
+
+// Zeros are common, since extra ones don't change what a number comes to.
+type Digit = zero | five
+type Places = List<Digit> where it.size <= 6
+
+test "an amount is read just if it has at most two digits after its point" (
+  dollars: u16,
+  places: Places,
+) {
+  fraction = places.map(digit => if digit is :zero { "0" } else { "5" }).join("")
+  cents = fraction.pad_end(2, '0').to_int() else panic("these are digits")
+  expected = if places.size <= 2 { some(Int(dollars) * 100 + cents) } else { none }
+  expect read("{each("", " $")}{dollars}.{fraction}{each("", " ")}") == expected
+}
