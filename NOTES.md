@@ -5,7 +5,6 @@
 - **May a schedule be dated in the past, or before one that's already published?** Yes, for now. The town has to enter its old schedules, and a schedule dated far ahead mustn't block every change until then. It's in force until the next schedule's date. So a backdated schedule does change totals from its date on.
 - **How is a wrong schedule corrected?** A second schedule for the same date is refused, since it would edit the first in all but name. One dated the next day supersedes it, which leaves the wrong fine in force for one day, even if that day is years ahead. A mistyped year from 1600 on, such as 1927 for 2027, is just as permanent. The alternative is to let a clerk withdraw a schedule that hasn't taken effect.
 - **Must every schedule be reviewed?** The site's forms always go through a review, but a clerk's script may post a schedule without one, as when it enters the town's old schedules. The alternative is to refuse a post that doesn't say how many schedules the ordinance has.
-- **Should an amount with three decimal places be refused?** It's accepted if it comes to whole cents, so 10.000 is ten dollars, though some people would mean ten thousand. The review shows $10.00.
 - **What if two clerks correct one ordinance's name at once?** The later save wins, for both the code and the title, so it can undo the earlier one with no warning. The alternative is to show the form again, as an overtaken review is.
 - **Do hearing officers sign in?** No. The sheet has only what the public page shows, so anyone may download it.
 
@@ -22,7 +21,7 @@
 10. Removing someone changes no schedule and no total.
 
 ## Other rules
-- Amounts are typed and shown in dollars, and the sheet has cents. A fine or a cap is from $0 to a billion dollars, typed without commas or fractions of a cent. A fine of $0 is a price, unlike a day that has no schedule.
+- Amounts are typed and shown in dollars, and the sheet has cents. A fine or a cap is from $0 to a billion dollars, typed without commas, and with at most two digits after the point, so 1.500 and 10.000 are refused. A fine of $0 is a price, unlike a day that has no schedule.
 - Dates are written as 2027-03-01, and the calculator takes any year from 0 to 9999. Nothing depends on today's date, so future days are priced by what has been published so far.
 - A new schedule's date is from 1600-01-01 to 9999-12-31. An earlier one gets 400, at the review and at publishing. An earlier schedule that's already stored is shown and prices days like any other.
 - The calculator's entries are separated by lines, commas or semicolons, and a range includes both ends. If one entry is bad, nothing is priced.

@@ -9,11 +9,12 @@ pub fn show(cents: Int) -> Text { "${Dollars.units(cents).text().with_commas()}"
 
 expect show(0) == "$0.00" and show(5) == "$0.05" and show(123_456_789) == "$1,234,567.89"
 
-// Reads an amount such as 50, 50.5 or $50.50. It takes no commas, since 1,500 means different
-// amounts to different people.
+// Reads an amount such as 50, 50.5 or $50.50. It takes no commas, and at most two digits after the
+// point, since 1,500 and 1.500 mean different amounts to different people.
 pub fn read(typed: Str) -> Cents? {
   number = typed.trim().trim_prefix("$")
   if not number.bytes.all(byte => byte.is_digit() or byte == '.') { return none }
+  if number.cut('.').1 is some(places) and places.size > 2 { return none }
   Cents.of((try Dollars.read(number)).units)
 }
 
