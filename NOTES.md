@@ -1,34 +1,51 @@
 # Notes
 
 ## Open questions
-- **How is a wrong schedule corrected?** A second schedule for the same date is refused, since it would edit the first in all but name. One dated the next day supersedes it, which leaves the wrong fine in force for one day, even if that day is years ahead. A mistyped year from 1600 on, such as 1927 for 2027, is just as permanent. The alternative is to let a clerk withdraw a schedule that hasn't taken effect.
+- **Can a reason ever be taken down?** It's public, and the record is never edited, so a resident's name or an insult that's typed into one stays for good. The form and the review both warn that it's public. The alternative is to let an admin hide a reason's text, which would change no edition.
 
 ## Rules that must always hold
+The first three hold within every edition.
 1. My total is the sum, over the distinct days that I entered, of the fine in force on each day, with that day's cap applied. No day is charged twice.
 2. A day before the first schedule is reported as not priced, and is never counted as zero.
-3. An ordinance's schedules never overlap, so no day has two fines.
-4. A published schedule is never edited or removed, only superseded.
+3. An edition's schedules never overlap, so no day has two fines.
+4. Nothing that was published is edited or lost. A schedule that's corrected or withdrawn stays in the record, and in its editions.
 5. Adding a schedule changes no total for days before its effective date.
-6. Only a signed-in clerk can publish anything.
+6. Only a signed-in clerk can publish, correct or withdraw anything.
 7. An ordinance is never removed.
 8. Someone who has been removed can change nothing, even from a page that they already had open.
 9. The town always has an admin: the newest one can't be removed, by anyone.
 10. Removing someone changes no schedule and no total.
+11. An edition never changes: the same days in it give the same breakdown and total, whatever happens later.
+12. Every change to an ordinance's schedules has exactly one entry in its record.
+13. A correction or a withdrawal changes the price only of days on which the old schedule was in force, or the new one is.
+14. Visitors never see clerks' names, and no sheet has them.
 
 ## Other rules
 - A day costs the lower of the fine and the cap.
 - Amounts are typed and shown in dollars, and the sheet has cents. A fine or a cap is from $0 to a billion dollars, typed without commas, and with at most two digits after the point, so 1.500 and 10.000 are refused. A fine of $0 is a price, unlike a day that has no schedule.
 - Dates are written as 2027-03-01, and the calculator takes any year from 0 to 9999. Nothing depends on today's date, so future days are priced by what has been published so far.
-- A new schedule's date is from 1600-01-01 to 9999-12-31. An earlier one gets 400, at the review and at publishing. An earlier schedule that's already stored is shown and prices days like any other.
+- A new or corrected schedule's date is from 1600-01-01 to 9999-12-31. An earlier one gets 400, at the review and at publishing. An earlier schedule that's already stored is shown and prices days like any other. It can be withdrawn, but a correction has to give it a date from 1600 on.
 - A schedule may be backdated, or dated before a published one. It's in force until the next one's date, so it changes totals from its own date on.
 - The calculator's entries are separated by lines, commas or semicolons, and a range includes both ends. If one entry is bad, nothing is priced.
 - The days go in the page's address, which has room for about 2,000 separate dates. A range may be of any length.
 - When some days aren't priced, the total says that it's for the priced days only.
-- Before they publish a schedule, a clerk is shown the days that it will price and the history as it will be. If the ordinance gets another schedule meanwhile, nothing is saved and they're shown it again.
-- A clerk's script may publish without a review.
+- Before they publish a schedule, a clerk is shown the days that it will price and the history as it will be. Before they correct or withdraw one, they're shown that history and each run of days whose price changes, with the price before and after. If the record gets another entry meanwhile, nothing is saved, and they get 409 and the review again.
+- A clerk's script may publish, correct or withdraw without a review.
+- A correction replaces a schedule's date, fine and cap in one step. Another standing schedule's date gets 409, and changing nothing gets 400.
+- A withdrawal leaves its days to the schedule before it, or not priced if there's none, and frees its date.
+- Correcting or withdrawing a schedule that no longer stands gets 409, whatever the form holds, and even if one just like it has been published since.
+- A correction or a withdrawal needs a reason of up to 500 characters, with one that can be seen, or gets 400. It may have several lines. A line break counts as one character, spaces at its ends are dropped, and a NUL gets 400.
+- Each publishing, correction and withdrawal is an entry, numbered from 1 for each ordinance. Renaming isn't one, so every edition shows the ordinance's present name.
+- The record is newest first on its page, and oldest first in its sheet. Times are in UTC, to the second, by the database's clock.
+- Signed-in clerks see who made each entry, even if that clerk has been removed.
+- Schedules from before there was a record are its first entries, in the order that they were published, with time and clerk "not recorded".
+- Edition N is the schedules that stood just after entry N, and edition 0 has none. An edition that doesn't exist yet gets 404, however large its number. Anything but digits gets 400.
+- If a page's address names an edition, its calculator and its download stay in that edition, even if it's the latest.
+- An earlier edition's page says that it isn't the latest, and offers clerks nothing to change. Under a price, it gives the latest edition's total for those days, and how many of them that leaves not priced.
+- Every price names its edition, and links to the same days in it. The link has the days in order, with those that follow each other as a range.
 - An ordinance has a code of up to 100 characters and a title of up to 500, and each needs a character that can be seen. A clerk may correct either, and of two corrections the later wins. An ordinance may have no schedule yet.
 - A code is refused if it differs from another only in case, in the kind or number of its spaces, in characters that can't be seen, or in how an accent was typed.
-- An ordinance can have a few thousand schedules, which is enough. At about 10,000, publishing another runs out of time and fails.
+- An ordinance can have a few thousand entries, which is enough. At about 10,000 standing schedules, another change runs out of time and fails.
 - Ordinances are listed by code, with numbers in numeric order, so 8.04 comes before 8.5.
 - Hearing officers don't sign in.
 - Any clerk may change any ordinance. A sign-in lasts twelve hours, and a new password ends the clerk's other sign-ins.
