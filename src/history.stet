@@ -55,6 +55,10 @@ pub fn History.plus(self, added: Schedule) -> History? {
   History { schedules }
 }
 
+pub fn History.minus(self, removed: Schedule) -> History {
+  History { schedules: @schedules.filter(schedule => schedule != removed) }
+}
+
 // A history is settled by which schedules it has.
 pub proof fn same_schedules(one: History, other: History) {
   require every schedule in one.schedules { other.schedules.has(schedule) }
