@@ -65,5 +65,75 @@ pub Migrations is db.Schema {
         where st_member.id = admin.id
         """,
     ).ignorable(),
+
+    // The record takes over from the table of schedules, which nothing reads after this. It's
+    // closed first, so that an older build can't publish what the record would miss.
+    db_rules.on_insert("schedule_is_closed", "schedule", "false"),
+
+    // An entry may end the schedule of the entry that it `replaces`, and may have one of its own.
+    // Only those that are copied here have no time and no clerk. The clerk's name is a copy, so
+    // that it outlasts their account. An older build would charge fines that have been withdrawn.
+    db.step(
+      "create_entry",
+      """
+        create table entry (
+          ordinance_id bigint not null references ordinance,
+          number bigint not null check (number >= 1),
+          made_at timestamptz,
+          clerk_name text,
+          replaces bigint check (replaces < number),
+          effective_on date,
+          fine_cents bigint check (fine_cents >= 0),
+          cap_cents bigint check (cap_cents >= 0),
+          reason text,
+          primary key (ordinance_id, number),
+          constraint replaced_once unique (ordinance_id, replaces),
+          constraint changes_something check (replaces is not null or effective_on is not null),
+          constraint schedule_is_whole check (
+            (effective_on is null) = (fine_cents is null) and (cap_cents is null or fine_cents is not null)),
+          constraint replacing_has_a_reason check ((replaces is null) = (reason is null)));
+        create index entry_by_date on entry (ordinance_id, effective_on);
+        insert into entry (ordinance_id, number, effective_on, fine_cents, cap_cents)
+        select ordinance_id, row_number() over (partition by ordinance_id order by id),
+          effective_on, fine_cents, cap_cents
+        from schedule
+        """,
+    ).block_rollback(),
+    db_rules.on_update("entry_is_never_edited", "entry", "false"),
+    db_rules.on_delete("entry_is_never_removed", "entry", "false"),
+    db_rules.on_insert(
+      "entry_follows_the_last",
+      "entry",
+      """
+        new.number = 1 or exists (
+          select 1 from entry earlier
+          where earlier.ordinance_id = new.ordinance_id and earlier.number = new.number - 1)
+        """,
+    ),
+    db_rules.on_insert(
+      "entry_replaces_a_schedule",
+      "entry",
+      """
+        new.replaces is null or exists (
+          select 1 from entry earlier
+          where earlier.ordinance_id = new.ordinance_id and earlier.number = new.replaces
+            and earlier.effective_on is not null)
+        """,
+    ),
+    db_rules.on_insert(
+      "one_standing_schedule_per_date",
+      "entry",
+      """
+        not exists (
+          select 1 from entry earlier
+          where earlier.ordinance_id = new.ordinance_id and earlier.effective_on = new.effective_on
+            and earlier.number < new.number
+            and not exists (
+              select 1 from entry ending
+              where ending.ordinance_id = earlier.ordinance_id and ending.replaces = earlier.number
+                and ending.number <= new.number))
+        """,
+      message: "Another schedule already takes effect on that date.",
+    ),
   ]
 }

@@ -54,8 +54,8 @@ test "an unknown path gets a page" {
 // Ordinance 1, whose schedules were entered out of order.
 const noise: Sql = """
   insert into ordinance (code, title) values ('8.04', 'Noise');
-  insert into schedule (ordinance_id, effective_on, fine_cents, cap_cents)
-  values (1, '2026-07-01', 10000, 7500), (1, '2026-01-01', 5000, null)
+  insert into entry (ordinance_id, number, effective_on, fine_cents, cap_cents)
+  values (1, 1, '2026-07-01', 10000, 7500), (1, 2, '2026-01-01', 5000, null)
   """
 
 // The words of a page, without its tags and with single spaces.
@@ -77,16 +77,65 @@ test "an ordinance's page shows when each schedule is in force, newest first" {
 
 test "the database refuses to edit, remove or overlap a schedule" {
   with_server([noise], () => {
-    before = test_db.rows("select * from schedule order by id")
+    before = test_db.rows("select * from entry order by number")
     with db.Pool = db.new_pool(), Db = test_db.of_scene() {
-      expect db.execute("update schedule set fine_cents = 1") fails error.Error { status: 500, .. }
-      expect db.execute("delete from schedule") fails error.Error { status: 500, .. }
+      expect db.execute("update entry set fine_cents = 1") fails error.Error { status: 500, .. }
+      expect db.execute("delete from entry") fails error.Error { status: 500, .. }
       expect db.execute(
-        "insert into schedule (ordinance_id, effective_on, fine_cents) values (1, '2026-01-01', 1)"
+        "insert into entry (ordinance_id, number, effective_on, fine_cents) values (1, 3, '2026-01-01', 1)"
       ) fails error.Error { status: 409, .. }
     }
 
-    expect test_db.rows("select * from schedule order by id") == before
+    expect test_db.rows("select * from entry order by number") == before
+  })
+}
+
+fn insert_withdrawal(number: Int, replaces: Int) {
+  with db.Pool = db.new_pool(), Db = test_db.of_scene() {
+    _ = db.execute(
+      "insert into entry (ordinance_id, number, replaces, reason) values (1, {number}, {replaces}, 'x')"
+    )
+  }
+}
+
+test "the database refuses a gap in a record, or an entry that replaces nothing that stands" {
+  with_server([noise], () => {
+    insert_withdrawal(3, replaces: 1)
+    expect insert_withdrawal(5, replaces: 2) fails error.Error { status: 500, .. }
+    expect insert_withdrawal(4, replaces: 3) fails error.Error { status: 500, .. }
+    expect insert_withdrawal(4, replaces: 1) fails error.Error { status: 409, .. }
+    expect test_db.rows("select number from entry").size == 3
+  })
+}
+
+// What a build from before there was a record left, in the order that it was published.
+pub const old_schedules: Sql = """
+  insert into ordinance (code, title) values ('8.04', 'Noise'), ('8.08', 'Weeds');
+  insert into schedule (ordinance_id, effective_on, fine_cents, cap_cents)
+  values (1, '2027-05-01', 8000, null), (2, '2026-01-01', 900, 800), (1, '0027-03-01', 500, null)
+  """
+
+test "an older build's schedules become the first entries, and it can publish no more" {
+  with_server([old_schedules], migrated: database.Migrations.steps[..11], () => {
+    expect publish(signed_in("admin"), "2027-06-01", "1").status() == 303
+    expect test_db.rows("""
+      select concat_ws(' ', ordinance_id, number, effective_on, fine_cents, cap_cents, clerk_name)
+      from entry order by ordinance_id, number
+      """)
+      == [
+        ["1 1 2027-05-01 8000"],
+        ["1 2 0027-03-01 500"],
+        ["1 3 2027-06-01 100 admin"],
+        ["2 1 2026-01-01 900 800"],
+      ]
+
+    with db.Pool = db.new_pool(), Db = test_db.of_scene() {
+      expect db.execute(
+        "insert into schedule (ordinance_id, effective_on, fine_cents) values (1, '2028-01-01', 1)"
+      ) fails error.Error { status: 500, .. }
+      expect db.execute("update schedule set fine_cents = 1") fails error.Error { status: 500, .. }
+      expect db.execute("delete from schedule") fails error.Error { status: 500, .. }
+    }
   })
 }
 
@@ -100,10 +149,11 @@ test "the database refuses to remove an ordinance, even one with no schedule" {
   })
 }
 
-test "the database refuses to empty either table" {
+test "the database refuses to empty any table" {
   with_server([noise], () => {
     with db.Pool = db.new_pool(), Db = test_db.of_scene() {
       expect db.execute("truncate schedule") fails error.Error { status: 500, .. }
+      expect db.execute("truncate entry") fails error.Error { status: 500, .. }
       expect db.execute("truncate ordinance cascade") fails error.Error { status: 500, .. }
     }
 
@@ -212,7 +262,9 @@ pub fn publish(clerk: TestClient, effective_on: Str, fine: Str, cap: Str = "") -
   clerk.post("/ordinances/1/schedules", body, :form)
 }
 
-pub fn stored_schedules() -> Int { test_db.rows("select id from schedule").size }
+pub fn stored_schedules() -> Int {
+  test_db.rows("select number from entry where effective_on is not null").size
+}
 
 test "a new schedule supersedes the one before it from its date" {
   with_server([noise], () => {
@@ -278,7 +330,7 @@ test "a review that another schedule has overtaken is shown again, and saves not
 
     second = press_publish(ann, first)
     expect second.status() == 409 and stored_schedules() == 3
-    expect second.contains("Another schedule was published while you reviewed this one")
+    expect second.contains("A schedule was published, corrected or withdrawn while you reviewed")
     expect words(second).contains("2027-01-01 2027-01-31 $1.00")
     expect press_publish(ann, second).status() == 303
 
@@ -299,7 +351,7 @@ test "of the reviews of one history that are published at once, one is saved" {
 
     expect statuses.sorted() == [303, 409, 409]
     winner = statuses.find(303) else panic("one was saved")
-    expect test_db.rows("select effective_on from schedule where fine_cents = 100")
+    expect test_db.rows("select effective_on from entry where fine_cents = 100")
       == [["2027-01-0{winner + 1}"]]
   })
 }
@@ -325,6 +377,7 @@ test "a bad schedule is refused, and so is a second one for a date" {
     expect publish(clerk, "2027-01-01", "1", "-1").contains("Enter the cap")
     taken = publish(clerk, "2026-07-01", "33")
     expect taken.status() == 409 and taken.body.contains(`value="33"`)
+    expect taken.contains("You can correct that one")
     expect clerk.post("/ordinances/2/schedules", "effective_on=2027-01-01&fine=1", :form).status()
       == 404
     expect stored_schedules() == 2
@@ -334,7 +387,7 @@ test "a bad schedule is refused, and so is a second one for a date" {
 // Ordinance 1, with only $75 from 2026-07-01.
 const weeds: Sql = """
   insert into ordinance (code, title) values ('8.08', 'Weeds');
-  insert into schedule (ordinance_id, effective_on, fine_cents) values (1, '2026-07-01', 7500)
+  insert into entry (ordinance_id, number, effective_on, fine_cents) values (1, 1, '2026-07-01', 7500)
   """
 
 test "a date before 1600 is refused, and the form keeps what was typed" {
@@ -359,8 +412,8 @@ test "a date before 1600 is refused, and the form keeps what was typed" {
 test "a schedule from before 1600 that's already stored is shown, and prices days" {
   stored: Sql = """
     insert into ordinance (code, title) values ('1', 'Largest');
-    insert into schedule (ordinance_id, effective_on, fine_cents)
-    values (1, '0001-01-01', 100000000000)
+    insert into entry (ordinance_id, number, effective_on, fine_cents)
+    values (1, 1, '0001-01-01', 100000000000)
     """
   with_server([stored], () => {
     shown = words(calculate("0000-01-01 to 9999-12-31"))

@@ -1,13 +1,16 @@
-// The ordinances and their schedules as they're stored. No other module can name their tables.
+// The ordinances and their records as they're stored. No other module can name their tables.
 import error
-import maps
 import sql { Row }
+import time { Date }
 import server/db { Tx }
 import server/db_group
+import server/members_sql
 import server/tables
 import ./accounts { Clerk }
-import ./history { History, Schedule, is_one_more }
+import ./history { Schedule }
+import ./money { Cents }
 import ./names
+import ./record { Change, Record }
 
 // `code` is how the town cites it, such as "8.04.010".
 pub data Ordinance is Row { id: Int, code: Text, title: Text }
@@ -17,8 +20,8 @@ pub fn Ordinance.name(self) -> Text { "{@code} {@title}" }
 type Ordinances {}
 Ordinances is tables.Shared { name = "ordinance" }
 
-type Schedules {}
-Schedules is tables.Shared { name = "schedule" }
+type Entries {}
+Entries is tables.Shared { name = "entry" }
 
 // They're in the order of the town's code, where 9.2 comes before 9.10. Of 9.2 and 9.02, the one
 // that was added first comes first.
@@ -47,12 +50,41 @@ pub fn find(edit tx: Tx, id: Int) -> Ordinance {
   error.found(tx.find<Ordinance>(Ordinances.rows(), id))
 }
 
-pub fn history_of(edit tx: Tx, ordinance: Ordinance) -> History {
-  History {
-    schedules: tx.all<Schedule>(
-      "select * from {Schedules.rows()} where ordinance_id = {ordinance.id} order by effective_on"
-    ),
+// A Change, as its columns hold it.
+data ChangeRow is Row { replaces: Int?, effective_on: Date?, fine_cents: Cents?, cap_cents: Cents? }
+
+fn ChangeRow.of(change: Change) -> ChangeRow {
+  claim result.change() == change
+
+  ChangeRow {
+    replaces: change.replaces,
+    effective_on: change.schedule?.effective_on,
+    fine_cents: change.schedule?.fine_cents,
+    cap_cents: change.schedule?.cap_cents,
   }
+}
+
+fn ChangeRow.change(self) -> Change {
+  effective_on = @effective_on else return Change { replaces: @replaces }
+  fine_cents = @fine_cents else panic("the database keeps a schedule whole")
+  Change {
+    replaces: @replaces,
+    schedule: Schedule { effective_on, fine_cents, cap_cents: @cap_cents },
+  }
+}
+
+// Who made an entry, and when. Neither was recorded for a schedule from before there was a record.
+pub data Stamp is Row { made_at: Moment?, clerk_name: Text? }
+
+data EntryRow is Row { change: ChangeRow, stamp: Stamp, reason: Text? }
+
+// The database keeps the entries numbered from 1, with no gap.
+pub fn record_of(edit tx: Tx, ordinance: Ordinance) -> Record {
+  rows = tx.all<ChangeRow>("""
+    select replaces, effective_on, fine_cents, cap_cents from {Entries.rows()}
+    where ordinance_id = {ordinance.id} order by number
+    """)
+  Record { changes: rows.map(row => row.change()) }
 }
 
 // ## Changes
@@ -60,45 +92,36 @@ pub fn history_of(edit tx: Tx, ordinance: Ordinance) -> History {
 // What a clerk calls an ordinance.
 pub data Heading is Row { code: Text, title: Text }
 
-// An ordinance and its schedules, which are changed together under one lock.
-data Group { heading: Heading? = none, schedules: Map<Int, Schedule> = Map() }
+// An ordinance and its entries by their numbers, which are changed together under one lock.
+data Group { heading: Heading? = none, entries: Map<Int, EntryRow> = Map() }
 
 fn Group.tables(edit self, edit group: db_group.Tables) {
   group.row("ordinance (id)", edit @heading)
-  group.rows("schedule (ordinance_id, id)", edit @schedules)
+  group.rows("entry (ordinance_id, number)", edit @entries)
 }
 
-fn Group.has_no_overlap(self) -> Bool {
-  @schedules.all((id, schedule) => {
-    @schedules.all(
-      (other_id, other) => id == other_id or schedule.effective_on != other.effective_on
-    )
-  })
+// This is the record that `record_of` loads.
+fn Group.record(self) -> Record {
+  Record { changes: List.filled_by(@entries.size, at => @entries[at + 1].change.change()) }
 }
 
-// The history has just this group's schedules, as the one that `history_of` loads does. There's
-// only one such history, by `history.same_schedules`.
-spec fn Group.has_history(self, history: History) -> Bool {
-  history.schedules.size == @schedules.size
-    and (every _, schedule in @schedules { history.schedules.has(schedule) })
-    and every schedule in history.schedules {
-      any _, kept in @schedules { kept == schedule }
-    }
+fn Group.is_valid(self) -> Bool {
+  @entries.all((number, _) => 1 <= number <= @entries.size) and @record().has_no_overlap()
 }
 
 // Every change goes through here. Only the server library can make a Clerk, and only for a request
 // that's signed in.
 pub fn update(edit tx: Tx, _: Clerk, id: Int, change: pure fn(edit Group) fails error.Error) {
   key = db_group.key(["{id}"])
-  _ = db_group.update(edit tx, key, Group {}, Group.tables, Group.has_no_overlap, group => {
+  _ = db_group.update(edit tx, key, Group {}, Group.tables, Group.is_valid, group => {
     // These are about all that happens between loading and saving, and are proved of each change,
     // including any that's added.
-    claim if succeeds and (old group).has_no_overlap() { group.has_no_overlap() }
+    claim if succeeds and (old group).is_valid() { group.is_valid() }
 
-    // A published schedule is never edited or removed.
-    claim every row_id: Int {
-      if succeeds and (old group).schedules.get(row_id) is some(published) {
-        group.schedules.get(row_id) == some(published)
+    // An entry is never edited or removed, so nor is a schedule that it published.
+    claim every number: Int {
+      if succeeds and (old group).entries.get(number) is some(entry) {
+        group.entries.get(number) == some(entry)
       }
     }
 
@@ -106,7 +129,7 @@ pub fn update(edit tx: Tx, _: Clerk, id: Int, change: pure fn(edit Group) fails 
     claim if succeeds and (old group).heading is not none { group.heading is not none }
 
     // A new table won't compile until it's listed here. Decide what its rules are then.
-    Group { heading: _, schedules: _ } = group
+    Group { heading: _, entries: _ } = group
     change(edit group)
   })
 }
@@ -126,7 +149,7 @@ fn save_heading(edit tx: Tx, clerk: Clerk, id: Int, heading: Heading) {
   check_code_is_free(edit tx, id, heading.code)
   update(edit tx, clerk, id, group => {
     // Naming an ordinance changes no price.
-    claim identical(group.schedules, (old group).schedules)
+    claim identical(group.entries, (old group).entries)
 
     group.heading = heading
   })
@@ -142,82 +165,63 @@ fn check_code_is_free(edit tx: Tx, id: Int, code: Str) {
   }
 }
 
-// `reviewed_count` is how many schedules the ordinance had when the clerk reviewed this one. None
-// is ever edited or removed, so the same count means the same history (`history.same_count`).
+// Adds one entry to the record. `reviewed_count` is how many it had when the clerk reviewed this
+// one. None is ever edited or removed, so the same count means the same record.
 pub fn publish(
   edit tx: Tx,
   clerk: Clerk,
   ordinance: Ordinance,
-  schedule: Schedule,
+  change: Change,
+  reason: Text?,
   reviewed_count: Int?,
 ) {
   // This is about new schedules. One that's already stored may be earlier.
-  proved require schedule.effective_on.year >= 1600
+  proved require if change.schedule is some(schedule) { schedule.effective_on.year >= 1600 }
   claim before update(_, _, id, _) { id == ordinance.id }
   claim if succeeds { update returned _ }
 
+  entry = EntryRow { change: ChangeRow.of(change), stamp: stamp_for(edit tx, clerk), reason }
   update(edit tx, clerk, ordinance.id, group => {
-    // The histories before and after are such a pair as `pricing.earlier_totals_stand` is about.
-    claim every before: History {
-      every after: History {
-        if succeeds and (old group).has_history(before) and group.has_history(after) {
-          is_one_more(before, after, schedule)
-        }
-      }
+    // It adds this change to the end of the record, and nothing else.
+    claim if succeeds {
+      group.record().changes == (old group).record().changes + [change]
     }
 
-    // It leaves the history that a review shows, and refuses only a taken date or a stale review.
-    claim every before: History {
-      if (old group).has_history(before) and before.plus(schedule) returns proposed {
-        if proposed is some(after) and is_current(reviewed_count, before) {
-          succeeds and group.has_history(after)
-        } else {
-          fails
-        }
-      }
+    // It leaves the history that a review shows, and refuses only what a review does, or a stale
+    // review.
+    claim if (old group).record().history_after(change) returns proposed
+        and is_current(reviewed_count, (old group).record()) {
+      succeeds and group.record().history(group.entries.size) == proposed
+    } else {
+      fails
     }
 
-    if reviewed_count is some(count) and count != group.schedules.size { fail stale_review() }
-    group.add_schedule(schedule)
+    record = group.record()
+    if reviewed_count is some(count) and count != record.latest() { fail stale_review() }
+    _ = record.history_after(change)
+    group.entries[record.latest() + 1] = entry
   })
 }
 
-spec fn is_current(reviewed_count: Int?, history: History) -> Bool {
-  reviewed_count is none or reviewed_count == some(history.schedules.size)
+spec fn is_current(reviewed_count: Int?, record: Record) -> Bool {
+  reviewed_count is none or reviewed_count == some(record.changes.size)
 }
 
-fn Group.add_schedule(edit self, schedule: Schedule) {
-  claim fails == (old @schedules).any((_, other) => other.effective_on == schedule.effective_on)
-
-  // It adds this schedule, and no other.
-  claim if succeeds { @schedules.size == (old @schedules).size + 1 }
-  claim if succeeds {
-    every id, kept in @schedules { (old @schedules).has(id) or kept == schedule }
-  }
-
-  claim if succeeds {
-    any _, kept in @schedules { kept == schedule }
-  }
-
-  claim if succeeds {
-    every id, published in old @schedules { @schedules.get(id) == some(published) }
-  }
-
-  if @schedules.any((_, other) => other.effective_on == schedule.effective_on) { fail date_taken() }
-  maps.add(edit @schedules, schedule)
-}
-
-pub fn date_taken() -> error.Error {
-  error.conflict(
-    "A schedule already takes effect on that date, and a published one can't be changed. Supersede it from a later date."
-  )
+// The time is the database's, so that copies of the server whose clocks differ can't put entries
+// out of order.
+fn stamp_for(edit tx: Tx, clerk: Clerk) -> Stamp {
+  tx.one<Stamp>("""
+    select clock_timestamp() as made_at, member.name as clerk_name
+    from {members_sql.member_names()} member where member.id = {clerk.id}
+    """)
+    else fail error.new(401, "Your account has been removed.")
 }
 
 pub const stale_code = "stale_review"
 
 fn stale_review() -> error.Error {
   error.conflict(
-    "Another schedule was published while you reviewed this one, so nothing was saved. Check the history again.",
+    "A schedule was published, corrected or withdrawn while you reviewed this, so nothing was saved. Check the history again.",
     code: stale_code,
   )
 }

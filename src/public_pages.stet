@@ -43,7 +43,8 @@ fn show_ordinance(
   violation: Violation,
 ) -> Response {
   ordinance = ordinances.find(edit tx, id)
-  history = ordinances.history_of(edit tx, ordinance)
+  record = ordinances.record_of(edit tx, ordinance)
+  history = record.history(record.latest())
   tools = for_clerks(visitor, """
     <a href="/ordinances/{id}/schedules/new">Add a schedule</a>
     <a href="/ordinances/{id}/edit">Correct its name</a>
@@ -61,5 +62,6 @@ fn show_ordinance(
 
 fn download_history(_: Anyone, edit tx: Tx, id: Int) -> Response {
   ordinance = ordinances.find(edit tx, id)
-  history_sheet.download(ordinance, ordinances.history_of(edit tx, ordinance))
+  record = ordinances.record_of(edit tx, ordinance)
+  history_sheet.download(ordinance, record.history(record.latest()))
 }

@@ -29,6 +29,16 @@ pub fn Record.history(self, edition: Int) -> History {
   History { schedules: @standing(edition).values().sorted_by(schedule => schedule.first_day()) }
 }
 
+// No two schedules in the latest edition have the same date.
+pub fn Record.has_no_overlap(self) -> Bool {
+  standing = @standing(@latest())
+  standing.all((number, schedule) => {
+    standing.all((other_number, other) => {
+      number == other_number or schedule.effective_on != other.effective_on
+    })
+  })
+}
+
 // Returns the schedule that an entry published, whether or not it still stands.
 pub fn Record.published_by(self, number: Int) -> Schedule? {
   if 1 <= number <= @latest() { @changes[number - 1].schedule } else { none }

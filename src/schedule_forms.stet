@@ -11,6 +11,7 @@ import ./history_view
 import ./layout
 import ./money { Cents }
 import ./ordinances { Ordinance }
+import ./record { Change, Record }
 
 pub fn add_routes(edit router: http.Router<Text>) {
   router.query("GET /ordinances/:id/schedules/new", new_schedule)
@@ -24,7 +25,7 @@ data ScheduleForm is http.Form {
   fine: Text = "",
   cap: Text = "",
   step: Step = :review,
-  reviewed_count: Int? = none,  // how many schedules the ordinance had at the review
+  reviewed_count: Int? = none,  // how many entries the ordinance had at the review
 }
 
 fn ScheduleForm.read(self) -> Schedule {
@@ -99,22 +100,31 @@ fn submit(clerk: Clerk, edit tx: Tx, id: Int, form: ScheduleForm) -> Response {
 
 fn take_step(edit tx: Tx, clerk: Clerk, ordinance: Ordinance, form: ScheduleForm) -> Response {
   // Only the Publish button saves, and it saves the form's schedule under this ordinance.
-  claim before ordinances.publish(_, _, target, schedule, reviewed_count) {
+  claim before ordinances.publish(_, _, target, change, _, reviewed_count) {
     form.step is :publish
       and target == ordinance
-      and ScheduleForm.read(form) returned schedule
+      and (any ScheduleForm.read(given) returned schedule {
+        given == form and change == Change { schedule }
+      })
       and reviewed_count == form.reviewed_count
   }
 
   match form.step {
     :revise => form_page(ordinance, form)
-    :review => review_page(ordinance, ordinances.history_of(edit tx, ordinance), form)
+    :review => review_page(ordinance, ordinances.record_of(edit tx, ordinance), form)
     :publish => {
-      schedule = form.read()
-      ordinances.publish(edit tx, clerk, ordinance, schedule, form.reviewed_count) catch failure {
+      change = Change { schedule: form.read() }
+      ordinances.publish(
+        edit tx,
+        clerk,
+        ordinance,
+        change,
+        none,
+        form.reviewed_count,
+      ) catch failure {
         if failure.client_code() != ordinances.stale_code { fail failure }
-        history = ordinances.history_of(edit tx, ordinance)
-        return review_page(ordinance, history, form, failure.public_message(), failure.status)
+        record = ordinances.record_of(edit tx, ordinance)
+        return review_page(ordinance, record, form, failure.public_message(), failure.status)
       }
 
       http.redirect("/ordinances/{ordinance.id}")
@@ -124,7 +134,7 @@ fn take_step(edit tx: Tx, clerk: Clerk, ordinance: Ordinance, form: ScheduleForm
 
 fn review_page(
   ordinance: Ordinance,
-  history: History,
+  record: Record,
   form: ScheduleForm,
   problem: Str? = none,
   status: u16 = 200,
@@ -132,12 +142,14 @@ fn review_page(
   // This is the history that `ordinances.publish` is proved to leave.
   claim before history_view.render(shown) {
     any ScheduleForm.read(given) returned added {
-      given == form and history.plus(added) == some(shown)
+      given == form
+        and record.history_after(Change { schedule: added }) returns proposed
+        and proposed == shown
     }
   }
 
   schedule = form.read()
-  proposed = history.plus(schedule) else fail ordinances.date_taken()
+  proposed = record.history_after(Change { schedule })
   layout.respond(
     "Review the schedule",
     """
@@ -152,7 +164,7 @@ fn review_page(
       <input type="hidden" name="effective_on" value="{form.effective_on}">
       <input type="hidden" name="fine" value="{form.fine}">
       <input type="hidden" name="cap" value="{form.cap}">
-      <input type="hidden" name="reviewed_count" value="{history.schedules.size}">
+      <input type="hidden" name="reviewed_count" value="{record.latest()}">
       <button name="step" value="publish">Publish</button>
       <button name="step" value="revise" class="quiet">Change it first</button>
       </form>

@@ -18,7 +18,7 @@ test "a date is reviewed and published just if it's from 1600 on" (date: TypedDa
     clerk = signed_in("admin")
     typed = "{date.year.zero_pad(4)}-{date.month.zero_pad(2)}-{date.day.zero_pad(2)}"
     (review, published) = (ask_for_review(clerk, typed, "1"), publish(clerk, typed, "1"))
-    stored = test_db.rows("select effective_on from schedule")
+    stored = test_db.rows("select effective_on from entry")
     if date.year >= 1600 {
       expect words(review).contains("From {typed},") and stored == [[typed]]
     } else {
