@@ -1,34 +1,40 @@
 // The calculator on an ordinance's page. Its form is a GET, so a price has a link to share.
 import markup
+import ./editions { Edition }
 import ./forms
-import ./history { History }
 import ./history_view
 import ./money
 import ./pricing { Line, Price }
 import ./typed_days
 
 // Returns the form with the price of what was typed, if anything was, and the page's status.
-pub fn render(history: History, typed: Str) -> (Html, u16) {
-  // What's shown is the price of all that was typed, by this history.
+pub fn render(edition: Edition, typed: Str) -> (Html, u16) {
+  // What's shown is the price of all that was typed, by this edition.
   claim before breakdown(shown) {
     any typed_days.read(given) returned spans {
-      given == typed and shown == pricing.price(history, spans)
+      given == typed and shown == pricing.price(edition.history, spans)
     }
   }
 
   entered = typed_days.read(typed) catch bad {
-    return (section(typed, forms.alert(bad.advice())), 400)
+    return (section(edition, typed, forms.alert(bad.advice())), 400)
   }
 
-  if entered.is_empty() { return (section(typed, ""), 200) }
-  price = pricing.price(history, entered)
-  (section(typed, "{unpriced_notice(price)}{breakdown(price)}"), 200)
+  if entered.is_empty() { return (section(edition, typed, ""), 200) }
+  price = pricing.price(edition.history, entered)
+  (section(edition, typed, "{unpriced_notice(price)}{breakdown(price)}"), 200)
 }
 
-fn section(typed: Str, outcome: Html) -> Html {
+fn section(edition: Edition, typed: Str, outcome: Html) -> Html {
+  edition_field: Html = if edition.is_named {
+    "<input type='hidden' name='edition' value='{edition.number}'>"
+  } else {
+    ""
+  }
+
   """
     <h2 id="calculator">Price a violation</h2>
-    <form action="#calculator">
+    <form action="#calculator">{edition_field}
     <label>Days on which it occurred
     <span class="hint"><br>One on each line, as 2027-03-01 or 2027-03-01 to 2027-03-14.
     A day counts once, however often it's entered.</span>

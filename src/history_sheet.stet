@@ -3,7 +3,7 @@ import csv
 import time { Date }
 import server/http { Response }
 import server/sheets
-import ./history { History }
+import ./editions { Edition }
 import ./ordinances { Ordinance }
 
 // An empty cell means that the schedule hasn't been superseded, or has no cap.
@@ -16,10 +16,10 @@ data SheetRow is csv.Csv {
   charged_per_day_cents: Int,
 }
 
-pub fn download(ordinance: Ordinance, history: History) -> Response {
+pub fn download(ordinance: Ordinance, edition: Edition) -> Response {
   var sheet = csv.Writer.for_people(',')
   sheet.write_header<SheetRow>()
-  for period in history.periods() {
+  for period in edition.history.periods() {
     schedule = period.schedule
     sheet.write_record(SheetRow {
       ordinance: ordinance.name(),
@@ -33,5 +33,7 @@ pub fn download(ordinance: Ordinance, history: History) -> Response {
     }
   }
 
-  sheets.download("ordinance-{ordinance.code}.csv", sheet)
+  // No column has the edition, so its name keeps two apart.
+  suffix = if edition.is_named { "-edition-{edition.number}" } else { "" }
+  sheets.download("ordinance-{ordinance.code}{suffix}.csv", sheet)
 }

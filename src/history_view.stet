@@ -4,7 +4,7 @@ import ./history { History, Period }
 import ./money { Cents }
 
 pub fn render(history: History) -> Html {
-  first = history.schedules.first() else return "<p>No schedule has been published yet.</p>"
+  first = history.schedules.first() else return "<p>There's no schedule, so no day is priced.</p>"
   rows = history.periods().reversed().map(row)
   """
     <div class="wide"><table>

@@ -4,6 +4,7 @@ import server/db { Tx }
 import server/http { Anyone, IfSignedIn, Response }
 import server/verbs { Verbs }
 import ./calculator
+import ./editions { Edition }
 import ./history_sheet
 import ./history_view
 import ./layout
@@ -34,34 +35,53 @@ fn ordinance_row(ordinance: Ordinance) -> Html {
   "<tr><td>{ordinance.code}</td><td><a href='/ordinances/{ordinance.id}'>{ordinance.title}</a></td></tr>"
 }
 
-data Violation is http.Query { days: Text = "" }
+data PageQuery { days: Text = "", edition: Text? = none }
 
-fn show_ordinance(
-  visitor: IfSignedIn<Text>,
-  edit tx: Tx,
-  id: Int,
-  violation: Violation,
-) -> Response {
+// A citation that's cut off after "edition=" mustn't get the latest edition's price.
+PageQuery is http.Query { null_is_none = false }
+
+fn show_ordinance(visitor: IfSignedIn<Text>, edit tx: Tx, id: Int, query: PageQuery) -> Response {
   ordinance = ordinances.find(edit tx, id)
   record = ordinances.record_of(edit tx, ordinance)
-  history = record.history(record.latest())
-  tools = for_clerks(visitor, """
-    <a href="/ordinances/{id}/schedules/new">Add a schedule</a>
-    <a href="/ordinances/{id}/edit">Correct its name</a>
-    """)
-  (calculation, status) = calculator.render(history, violation.days)
+  edition = editions.choose(record, query.edition)
+  top = if edition.number < record.latest() {
+    not_latest_notice(id, edition, record.latest())
+  } else {
+    for_clerks(visitor, """
+      <a href="/ordinances/{id}/schedules/new">Add a schedule</a>
+      <a href="/ordinances/{id}/edit">Correct its name</a>
+      """)
+  }
+
+  sheet: Href = if edition.is_named {
+    "/ordinances/{id}/history.csv?edition={edition.number}"
+  } else {
+    "/ordinances/{id}/history.csv"
+  }
+
+  (calculation, status) = calculator.render(edition, query.days)
   content: Html = """
-    {tools}
-    <h2>Schedules</h2>
-    {history_view.render(history)}
-    <p><a href="/ordinances/{id}/history.csv">Download this history as a sheet (CSV)</a></p>
+    {top}
+    <h2>Schedules <span class="hint">in edition {edition.number}</span></h2>
+    {history_view.render(edition.history)}
+    <p><a href="{sheet}">Download this history as a sheet (CSV)</a></p>
     {calculation}
     """
   layout.respond(ordinance.name(), content, status)
 }
 
-fn download_history(_: Anyone, edit tx: Tx, id: Int) -> Response {
+fn not_latest_notice(id: Int, edition: Edition, latest: Int) -> Html {
+  """
+    <p class="alert"><strong>This is edition {edition.number}, which isn't the latest.</strong>
+    <a href="/ordinances/{id}">See the latest, edition {latest}</a>.</p>
+    """
+}
+
+data SheetQuery { edition: Text? = none }
+SheetQuery is http.Query { null_is_none = false }
+
+fn download_history(_: Anyone, edit tx: Tx, id: Int, query: SheetQuery) -> Response {
   ordinance = ordinances.find(edit tx, id)
-  record = ordinances.record_of(edit tx, ordinance)
-  history_sheet.download(ordinance, record.history(record.latest()))
+  edition = editions.choose(ordinances.record_of(edit tx, ordinance), query.edition)
+  history_sheet.download(ordinance, edition)
 }
