@@ -1,5 +1,6 @@
 // The calculator on an ordinance's page. Its form is a GET, so a price has a link to share.
 import markup
+import ./days { Days, Span }
 import ./editions { Edition }
 import ./forms
 import ./history_view
@@ -8,7 +9,8 @@ import ./pricing { Line, Price }
 import ./typed_days
 
 // Returns the form with the price of what was typed, if anything was, and the page's status.
-pub fn render(edition: Edition, typed: Str) -> (Html, u16) {
+// `latest` is none if `edition` is the latest.
+pub fn render(ordinance_id: Int, edition: Edition, latest: Edition?, typed: Str) -> (Html, u16) {
   // What's shown is the price of all that was typed, by this edition.
   claim before breakdown(shown) {
     any typed_days.read(given) returned spans {
@@ -22,7 +24,35 @@ pub fn render(edition: Edition, typed: Str) -> (Html, u16) {
 
   if entered.is_empty() { return (section(edition, typed, ""), 200) }
   price = pricing.price(edition.history, entered)
-  (section(edition, typed, "{unpriced_notice(price)}{breakdown(price)}"), 200)
+  comparison: Html = if latest is some(newer) { latest_total(newer, entered) } else { "" }
+  outcome: Html = """
+    <p>This price is from edition {edition.number}. To cite it, use this
+    <a href="{citation(ordinance_id, edition, entered)}">link to the same days in edition {edition.number}</a>,
+    whose price never changes.</p>
+    {unpriced_notice(price)}{breakdown(price)}{comparison}
+    """
+  (section(edition, typed, outcome), 200)
+}
+
+// Dates, commas and plus signs need no escaping. Left as they are, the days take no more room in
+// this address than they did in the form's, which may have been nearly full.
+fn citation(ordinance_id: Int, edition: Edition, entered: [Span]) -> Text {
+  listed = typed_days.show(Days.of(entered).spans).replace(", ", ",").replace(" ", "+")
+  "/ordinances/{ordinance_id}?edition={edition.number}&days={listed}"
+}
+
+fn latest_total(latest: Edition, entered: [Span]) -> Html {
+  price = pricing.price(latest.history, entered)
+  total = if price.total_cents is some(cents) {
+    "a total of {money.show(cents)}{if price.unpriced.is_empty() { "" } else { " for the priced days only" }}"
+  } else {
+    "no total"
+  }
+
+  """
+    <p class="alert">For the same days, the latest edition has {total},
+    with {count_days(price.unpriced.count())} not priced.</p>
+    """
 }
 
 fn section(edition: Edition, typed: Str, outcome: Html) -> Html {

@@ -2,7 +2,7 @@
 import keys { FakeKeys }
 import sql
 import server/scenarios { Reply, anonymous }
-import ./main { publish, signed_in, with_server, words }
+import ./main { between, calculate, publish, signed_in, with_server, words }
 
 with scenarios
 with Keys, KeyChecks = FakeKeys.with_keys([("DATABASE_URL", "".bytes)])
@@ -76,5 +76,47 @@ test "an earlier edition says so at the top, and its calculator and download sta
 
     expect not clerk.get("/ordinances/1").body.contains("edition=")
     expect not clerk.get("/ordinances/1").body.contains("name='edition'")
+  })
+}
+
+// The address that a price gives for citing it.
+pub fn citation_in(page: Reply) -> Text {
+  between(page.body, "use this\n<a href=\"", `"`)[0].replace("&amp;", "&")
+}
+
+test "a price links to the same days in its edition, and that link's price stays" {
+  with_server([corrected], () => {
+    page = calculate("2027-03-09;2027-03-02 to 2027-03-03\r\n2027-03-01, 2027-03-03")
+    expect words(page).contains("This price is from edition 4.")
+    expect words(page).ends_with("Total 4 $300.00")
+    link = citation_in(page)
+    expect link == "/ordinances/1?edition=4&days=2027-03-01+to+2027-03-03,2027-03-09"
+
+    expect publish(signed_in("admin"), "2027-03-03", "1").status() == 303
+    cited = anonymous().get(link)
+    expect citation_in(cited) == link
+      and words(cited).ends_with(
+        "Total 4 $300.00 For the same days, the latest edition has a total of $152.00, with 0 days not priced."
+      )
+  })
+}
+
+test "an earlier edition's price gives the latest total, and the days that it leaves out" {
+  with_server([corrected], () => {
+    expect words(price_in(each(0..4))).ends_with(
+      "the latest edition has a total of $225.00 for the priced days only, with 2 days not priced."
+    )
+    expect words(anonymous().get("/ordinances/1?edition=3&days=2027-02-01"))
+      .ends_with("the latest edition has no total, with 1 day not priced.")
+    expect words(price_in(0)).contains("This price is from edition 0.")
+    expect not price_in(4).contains("the latest edition has")
+  })
+}
+
+test "a price for as many days as an address has room for can be cited" {
+  with_server([corrected], () => {
+    listed = List.filled_by(2400, i => "{3000 + i}-01-01").join(",")
+    cited = anonymous().get(citation_in(calculate(listed)))
+    expect words(cited).ends_with("Total 2,400 $180,000.00")
   })
 }

@@ -44,8 +44,14 @@ fn show_ordinance(visitor: IfSignedIn<Text>, edit tx: Tx, id: Int, query: PageQu
   ordinance = ordinances.find(edit tx, id)
   record = ordinances.record_of(edit tx, ordinance)
   edition = editions.choose(record, query.edition)
-  top = if edition.number < record.latest() {
-    not_latest_notice(id, edition, record.latest())
+  latest: Edition? = if edition.number < record.latest() {
+    editions.choose(record, none)
+  } else {
+    none
+  }
+
+  top = if latest is some(newer) {
+    not_latest_notice(id, edition, newer)
   } else {
     for_clerks(visitor, """
       <a href="/ordinances/{id}/schedules/new">Add a schedule</a>
@@ -59,7 +65,7 @@ fn show_ordinance(visitor: IfSignedIn<Text>, edit tx: Tx, id: Int, query: PageQu
     "/ordinances/{id}/history.csv"
   }
 
-  (calculation, status) = calculator.render(edition, query.days)
+  (calculation, status) = calculator.render(id, edition, latest, query.days)
   content: Html = """
     {top}
     <h2>Schedules <span class="hint">in edition {edition.number}</span></h2>
@@ -70,10 +76,10 @@ fn show_ordinance(visitor: IfSignedIn<Text>, edit tx: Tx, id: Int, query: PageQu
   layout.respond(ordinance.name(), content, status)
 }
 
-fn not_latest_notice(id: Int, edition: Edition, latest: Int) -> Html {
+fn not_latest_notice(id: Int, edition: Edition, latest: Edition) -> Html {
   """
     <p class="alert"><strong>This is edition {edition.number}, which isn't the latest.</strong>
-    <a href="/ordinances/{id}">See the latest, edition {latest}</a>.</p>
+    <a href="/ordinances/{id}">See the latest, edition {latest.number}</a>.</p>
     """
 }
 
