@@ -1,6 +1,6 @@
 // An ordinance's history, as people read it.
 import markup
-import ./history { History, Period }
+import ./history { History, Period, Schedule }
 import ./money { Cents }
 
 pub fn render(history: History) -> Html {
@@ -28,3 +28,9 @@ fn row(period: Period) -> Html {
 }
 
 fn show_cap(cap: Cents?) -> Text { cap.map(cents => money.show(cents)) else "no cap" }
+
+// A schedule in a few words.
+pub fn describe(schedule: Schedule) -> Text {
+  cap = schedule.cap_cents.map(cents => ", with a cap of {money.show(cents)}") else ""
+  "{money.show(schedule.fine_cents)} a day from {schedule.effective_on}{cap}"
+}

@@ -18,6 +18,7 @@ import ./layout
 import ./ordinance_forms
 import ./ordinances
 import ./public_pages
+import ./record_pages
 import ./schedule_forms
 
 // Apart from the library's own, every write is a clerk's, and keeps the rules in ordinances.stet.
@@ -34,6 +35,7 @@ fn add_routes(edit router: http.Router<Text>) {
 
   router.ignore_idempotency_keys()  // Forms don't send them, and unique keys refuse a repeat.
   public_pages.add_routes(edit router)
+  record_pages.add_routes(edit router)
   ordinance_forms.add_routes(edit router)
   schedule_forms.add_routes(edit router)
   accounts.add_routes(edit router)

@@ -87,6 +87,32 @@ pub fn record_of(edit tx: Tx, ordinance: Ordinance) -> Record {
   Record { changes: rows.map(row => row.change()) }
 }
 
+// An entry as people read it. A publishing replaced nothing, and a withdrawal has no schedule.
+pub data Entry {
+  number: Int,
+  replaced: Schedule?,
+  schedule: Schedule?,
+  stamp: Stamp,
+  reason: Text?,
+}
+
+// They're oldest first.
+pub fn entries_of(edit tx: Tx, ordinance: Ordinance) -> List<Entry> {
+  rows = tx.all<EntryRow>(
+    "select * from {Entries.rows()} where ordinance_id = {ordinance.id} order by number"
+  )
+  record = Record { changes: rows.map(row => row.change.change()) }
+  List.filled_by(rows.size, at => Entry {
+    number: at + 1,
+    replaced: record.changes[at].replaces.map(number => {
+      record.published_by(number) else panic("the database lets an entry replace only a schedule")
+    }),
+    schedule: record.changes[at].schedule,
+    stamp: rows[at].stamp,
+    reason: rows[at].reason,
+  })
+}
+
 // ## Changes
 
 // What a clerk calls an ordinance.

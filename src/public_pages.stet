@@ -71,6 +71,7 @@ fn show_ordinance(visitor: IfSignedIn<Text>, edit tx: Tx, id: Int, query: PageQu
     <h2>Schedules <span class="hint">in edition {edition.number}</span></h2>
     {history_view.render(edition.history)}
     <p><a href="{sheet}">Download this history as a sheet (CSV)</a></p>
+    <p><a href="/ordinances/{id}/record">Read the record of every change and edition</a></p>
     {calculation}
     """
   layout.respond(ordinance.name(), content, status)

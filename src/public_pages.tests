@@ -127,7 +127,7 @@ fn expected_sheet(fines: [Fine], id: Int) -> List<Text> {
 // ## Comparing the site with it
 
 // The rows of the tables in some HTML, apart from their headings, with "|" between cells.
-fn table_rows(html: Str) -> List<Text> {
+pub fn table_rows(html: Str) -> List<Text> {
   rows = between(html.replace("</th>", "</td>"), "<tr>", "</tr>")
   rows.filter(row => row.contains("<td")).map(row => {
     cells = row.split_text("</td>").list()
