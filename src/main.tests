@@ -1,5 +1,6 @@
 // These tests run the real server beside an empty database, on a simulated network and clock.
 import error
+import html as html_text
 import keys { FakeKeys }
 import sql
 import tasks
@@ -306,7 +307,7 @@ pub fn press_publish(clerk: TestClient, review: Reply) -> Reply {
   action = between(review.body, `<form method="post" action="`, `"`)[0]
   fields = between(review.body, `<input type="hidden" `, ">").map(input => {
     (name, value) = (between(input, `name="`, `"`)[0], between(input, `value="`, `"`)[0])
-    "{name}={value.percent_encode()}"
+    "{name}={html_text.unescape_attribute(value).percent_encode()}"
   })
 
   clerk.post(action, "{fields.join("&")}&step=publish", :form)

@@ -9,6 +9,9 @@ pub fn show(cents: Int) -> Text { "${Dollars.units(cents).text().with_commas()}"
 
 expect show(0) == "$0.00" and show(5) == "$0.05" and show(123_456_789) == "$1,234,567.89"
 
+// Writes an amount so that `read` reads it back.
+pub fn as_typed(cents: Cents) -> Text { Dollars.units(cents).text() }
+
 // Reads an amount such as 50, 50.5 or $50.50. It takes no commas, and at most two digits after the
 // point, since 1,500 and 1.500 mean different amounts to different people.
 pub fn read(typed: Str) -> Cents? {
@@ -28,6 +31,7 @@ test "any amount is read and shown to the cent" (cents: Cents) {
   (whole, fraction) = (cents / 100, (cents % 100).zero_pad(2))
   expect read("{whole}.{fraction}") == cents and read("${whole}") == whole * 100
   expect read("{whole}.{fraction}1") is none
+  expect read(as_typed(cents)) == cents
   expect show(cents) == "${whole.with_commas()}.{fraction}"
 }
 

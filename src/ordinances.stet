@@ -191,21 +191,28 @@ fn check_code_is_free(edit tx: Tx, id: Int, code: Str) {
   }
 }
 
+// What a clerk asks for. A change that replaces a schedule has a reason, and no other does.
+pub data Proposal { change: Change, reason: Text? }
+  where (reason is none) == (change.replaces is none)
+
 // Adds one entry to the record. `reviewed_count` is how many it had when the clerk reviewed this
 // one. None is ever edited or removed, so the same count means the same record.
 pub fn publish(
   edit tx: Tx,
   clerk: Clerk,
   ordinance: Ordinance,
-  change: Change,
-  reason: Text?,
+  proposal: Proposal,
   reviewed_count: Int?,
 ) {
   // This is about new schedules. One that's already stored may be earlier.
-  proved require if change.schedule is some(schedule) { schedule.effective_on.year >= 1600 }
+  proved require if proposal.change.schedule is some(schedule) {
+    schedule.effective_on.year >= 1600
+  }
+
   claim before update(_, _, id, _) { id == ordinance.id }
   claim if succeeds { update returned _ }
 
+  Proposal { change, reason } = proposal
   entry = EntryRow { change: ChangeRow.of(change), stamp: stamp_for(edit tx, clerk), reason }
   update(edit tx, clerk, ordinance.id, group => {
     // It adds this change to the end of the record, and nothing else.

@@ -9,6 +9,7 @@ import ./history_sheet
 import ./history_view
 import ./layout
 import ./ordinances { Ordinance }
+import ./record { Record }
 
 pub fn add_routes(edit router: http.Router<Text>) {
   router.read("GET /", list_ordinances)
@@ -59,6 +60,8 @@ fn show_ordinance(visitor: IfSignedIn<Text>, edit tx: Tx, id: Int, query: PageQu
       """)
   }
 
+  may_change = visitor.caller is not none and latest is none
+  links = if may_change { schedule_links(id, record) } else { Map<Int, Html>() }
   sheet: Href = if edition.is_named {
     "/ordinances/{id}/history.csv?edition={edition.number}"
   } else {
@@ -69,12 +72,24 @@ fn show_ordinance(visitor: IfSignedIn<Text>, edit tx: Tx, id: Int, query: PageQu
   content: Html = """
     {top}
     <h2>Schedules <span class="hint">in edition {edition.number}</span></h2>
-    {history_view.render(edition.history)}
+    {history_view.render(edition.history, links)}
     <p><a href="{sheet}">Download this history as a sheet (CSV)</a></p>
     <p><a href="/ordinances/{id}/record">Read the record of every change and edition</a></p>
     {calculation}
     """
   layout.respond(ordinance.name(), content, status)
+}
+
+// What a clerk can do to each schedule that stands, by its first day.
+fn schedule_links(id: Int, record: Record) -> Map<Int, Html> {
+  var links = Map<Int, Html>()
+  for number, schedule in record.standing(record.latest()) {
+    links[schedule.first_day()] = """
+      <a href="/ordinances/{id}/schedules/{number}/correct">Correct</a>
+      """
+  }
+
+  links
 }
 
 fn not_latest_notice(id: Int, edition: Edition, latest: Edition) -> Html {

@@ -23,4 +23,5 @@
   button { padding: .5rem 1.1rem; border: 0; border-radius: 4px; background: #1f3a5f; color: #fff; font: inherit; cursor: pointer; }
   button.quiet { background: #e8edf4; color: #1f3a5f; }
   .alert { padding: .6rem .9rem; border-left: 4px solid #b3541e; background: #fdeee2; overflow-wrap: anywhere; }
+  ul.alert { padding-left: 2rem; }
 </style>
