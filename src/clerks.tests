@@ -104,18 +104,21 @@ test "admins whom an older build added are in the order that they came" {
 test "someone who has been removed changes nothing, by any form" {
   with_server([ordinance], "first", () => {
     (first, _) = (signed_in("first"), add_clerk("ann", "first"))
+    expect publish(first, "2026-01-01", "50").status() == 303
     restart_with("second")
     path = each(
       "/ordinances",
       "/ordinances/1",
       "/ordinances/1/schedules",
+      "/ordinances/1/schedules/1/correct",
+      "/ordinances/1/schedules/1/withdraw",
       "/clerks",
       removal_path("ann"),
       "/account/password",
     )
 
     body = [
-      "code=9&title=Forged&effective_on=2027-01-01&fine=1&step=publish",
+      "code=9&title=Forged&effective_on=2027-01-01&fine=1&reason=x&step=publish",
       "name=mole&password=mole-password-1&old_password=first-password-1&new_password=a-better-one",
     ].join("&")
 
@@ -132,7 +135,8 @@ test "someone who has been removed changes nothing, by any form" {
 
     expect statuses == [503, 303] and first.post(path, body, :form).status() == 401
     expect test_db.rows("select name from st_member order by name") == [["ann"], ["second"]]
-    expect test_db.rows("select code from ordinance") == [["8.04"]] and stored_schedules() == 0
+    expect test_db.rows("select code from ordinance") == [["8.04"]]
+    expect test_db.rows("select number from entry") == [["1"]]
   })
 }
 

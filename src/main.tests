@@ -471,13 +471,20 @@ test "nobody but a signed-in clerk changes anything" {
     var browser = anonymous().with_cookies()
     _ = browser.post("/sign-in", "name=admin&password=admin-password-1")
     expect browser.get("/account").contains("Sign out")
-    body = "code=1&title=Forged&effective_on=2027-01-01&fine=1&step=publish"
-    for path in ["/ordinances", "/ordinances/1", "/ordinances/1/schedules"] {
+    body = "code=1&title=Forged&effective_on=2027-01-01&fine=1&reason=x&step=publish"
+    for path in [
+      "/ordinances",
+      "/ordinances/1",
+      "/ordinances/1/schedules",
+      "/ordinances/1/schedules/1/correct",
+      "/ordinances/1/schedules/1/withdraw",
+    ] {
       expect anonymous().post(path, body, :form).status() == 401
       expect browser.post_cross_site(path, body).status() == 403
     }
 
-    expect stored_schedules() == 2 and not anonymous().get("/").contains("Forged")
+    expect test_db.rows("select number from entry").size == 2
+    expect not anonymous().get("/").contains("Forged")
   })
 }
 

@@ -86,6 +86,7 @@ fn schedule_links(id: Int, record: Record) -> Map<Int, Html> {
   for number, schedule in record.standing(record.latest()) {
     links[schedule.first_day()] = """
       <a href="/ordinances/{id}/schedules/{number}/correct">Correct</a>
+      <a href="/ordinances/{id}/schedules/{number}/withdraw">Withdraw</a>
       """
   }
 

@@ -1,5 +1,5 @@
-// The pages where a clerk publishes or corrects a schedule. Each stays in the record for good, so
-// they review it first.
+// The pages where a clerk publishes, corrects or withdraws a schedule. Each stays in the record for
+// good, so they review it first.
 import error
 import markup
 import time { Date }
@@ -25,6 +25,8 @@ pub fn add_routes(edit router: http.Router<Text>) {
   router.change("POST /ordinances/:id/schedules", submit_schedule)
   router.query("GET /ordinances/:id/schedules/:number/correct", new_correction)
   router.change("POST /ordinances/:id/schedules/:number/correct", submit_correction)
+  router.query("GET /ordinances/:id/schedules/:number/withdraw", new_withdrawal)
+  router.change("POST /ordinances/:id/schedules/:number/withdraw", submit_withdrawal)
 }
 
 // ## What a form is for
@@ -32,12 +34,12 @@ pub fn add_routes(edit router: http.Router<Text>) {
 // A schedule that stands, with the number of the entry that published it.
 data Standing { number: Int, schedule: Schedule }
 
-type Purpose = add | correct(Standing)
+type Purpose = add | correct(Standing) | withdraw(Standing)
 
 fn Purpose.replaced(self) -> Standing? {
   match self {
     :add => none
-    :correct(standing) => standing
+    :correct(standing) | :withdraw(standing) => standing
   }
 }
 
@@ -45,6 +47,7 @@ fn Purpose.path(self, ordinance: Ordinance) -> Href {
   match self {
     :add => "/ordinances/{ordinance.id}/schedules"
     :correct(standing) => "/ordinances/{ordinance.id}/schedules/{standing.number}/correct"
+    :withdraw(standing) => "/ordinances/{ordinance.id}/schedules/{standing.number}/withdraw"
   }
 }
 
@@ -54,6 +57,7 @@ fn Purpose.wording(self) -> Wording {
   (form_title, review_title, button) = match self {
     :add => ("Add a schedule", "Review the schedule", "Publish")
     :correct(_) => ("Correct a schedule", "Review the correction", "Publish the correction")
+    :withdraw(_) => ("Withdraw a schedule", "Review the withdrawal", "Withdraw it")
   }
 
   Wording { form_title, review_title, button }
@@ -90,6 +94,10 @@ fn ScheduleForm.read(self, purpose: Purpose) -> Proposal {
     :add => Proposal { change: Change { schedule: @read_schedule() }, reason: none }
     :correct(standing) => Proposal {
       change: Change { replaces: standing.number, schedule: @read_schedule() },
+      reason: read_reason(@reason),
+    }
+    :withdraw(standing) => Proposal {
+      change: Change { replaces: standing.number },
       reason: read_reason(@reason),
     }
   }
@@ -171,6 +179,23 @@ fn submit_correction(
   submit(edit tx, clerk, ordinance, :correct(standing), form)
 }
 
+fn new_withdrawal(_: Clerk, edit tx: Tx, id: Int, number: Int) -> Response {
+  ordinance = ordinances.find(edit tx, id)
+  form_page(ordinance, :withdraw(find_standing(edit tx, ordinance, number)), ScheduleForm {})
+}
+
+fn submit_withdrawal(
+  clerk: Clerk,
+  edit tx: Tx,
+  id: Int,
+  number: Int,
+  form: ScheduleForm,
+) -> Response {
+  ordinance = ordinances.find(edit tx, id)
+  standing = find_standing(edit tx, ordinance, number)
+  submit(edit tx, clerk, ordinance, :withdraw(standing), form)
+}
+
 fn submit(
   edit tx: Tx,
   clerk: Clerk,
@@ -227,6 +252,7 @@ fn form_page(
   fields: Html = match purpose {
     :add => schedule_fields(form)
     :correct(_) => "{schedule_fields(form)}{reason_field(form)}"
+    :withdraw(_) => reason_field(form)
   }
 
   layout.respond(

@@ -1,9 +1,10 @@
 // What the forms take and refuse, and what their reviews say.
 import keys { FakeKeys }
 import sql
+import tasks
 import server/scenarios { Reply, TestClient, anonymous }
 import server/test_db
-import ./editions { corrected, fines_in_sheet }
+import ./editions { corrected, fines_in_sheet, price_in }
 import ./main { ask_for_review, between, press_publish, publish, signed_in, with_server, words }
 
 with scenarios
@@ -144,5 +145,124 @@ test "a reason can't run as markup or as a formula" {
     page = anonymous().get("/ordinances/1/record")
     expect page.body.contains("&lt;b&gt;") and not page.body.contains("<b>")
     expect anonymous().get("/ordinances/1/record.csv").body.contains(`"'=1+1,""</textarea><b>"`)
+  })
+}
+
+// ## Withdrawals
+
+pub fn withdraw(
+  clerk: TestClient,
+  number: Int,
+  reason: Str = "A slip",
+  step: Str = "publish",
+) -> Reply {
+  body = "reason={reason.percent_encode()}&step={step}"
+  clerk.post("/ordinances/1/schedules/{number}/withdraw", body, :form)
+}
+
+test "a withdrawal leaves its days to the schedule before, and frees its date" {
+  with_server([corrected], () => {
+    clerk = signed_in("admin")
+    expect publish(clerk, "2027-03-02", "90").status() == 303
+    expect clerk.get("/ordinances/1").body.contains(`/schedules/5/withdraw">Withdraw</a>`)
+    expect not anonymous().get("/ordinances/1").contains("Withdraw")
+    expect not clerk.get("/ordinances/1?edition=4").contains("Withdraw")
+    form = words(clerk.get("/ordinances/1/schedules/5/withdraw"))
+    expect form.contains("$90.00 a day from 2027-03-02") and form.contains("The reason is public")
+
+    review = withdraw(clerk, 5, step: "review")
+    expect runs_in(review) == ["From 2027-03-02 on, the price of a day goes from $90.00 to $75.00."]
+    expect words(review).contains("2027-03-01 until superseded $75.00") and stored_entries() == 5
+    expect press_publish(clerk, review).header("location") == "/ordinances/1"
+    expect words(price_in(6)).ends_with("Total for the priced days only 3 $225.00")
+
+    // The same schedule is published again, and the old review mustn't withdraw that one.
+    expect publish(clerk, "2027-03-02", "90").status() == 303
+    expect press_publish(clerk, review).status() == 409
+    expect withdraw(clerk, 5).status() == 409 and stored_entries() == 7
+  })
+}
+
+test "a withdrawal needs a reason, and a schedule that stands" {
+  with_server([corrected], () => {
+    (clerk, step) = (signed_in("admin"), each("review", "publish"))
+    for reason in ["", " ", "x".repeat(501)] {
+      expect withdraw(clerk, 3, reason, step).status() == 400
+    }
+
+    for (number, status) in [(1, 409), (2, 409), (4, 404), (5, 404)] {
+      expect clerk.get("/ordinances/1/schedules/{number}/withdraw").status() == status
+      expect withdraw(clerk, number, step: step).status() == status
+    }
+
+    expect stored_entries() == 4
+  })
+}
+
+test "any entry overtakes any open review, even one that leaves as many schedules" {
+  with_server([corrected], () => {
+    clerk = signed_in("admin")
+    expect publish(clerk, "2028-01-01", "1").status() == 303
+    review = match each(0..3) {
+      0 => ask_for_review(clerk, "2027-06-01", "2")
+      1 => correct(clerk, 3, "2027-03-01", "2", step: "review")
+      else => withdraw(clerk, 3, step: "review")
+    }
+
+    overtaking = match each(0..3) {
+      0 => publish(clerk, "2029-01-01", "3")
+      1 => correct(clerk, 5, "2028-01-01", "3")
+      else => withdraw(clerk, 5)
+    }
+
+    again = press_publish(clerk, review)
+    expect overtaking.status() == 303 and again.status() == 409 and stored_entries() == 6
+    expect again.contains("while you reviewed this") and again.contains("The history as it will be")
+    expect press_publish(clerk, again).status() == 303 and stored_entries() == 7
+  })
+}
+
+test "of clerks who correct or withdraw one schedule at once, one is saved" {
+  with_server([corrected], () => {
+    clerk = signed_in("admin")
+    statuses = simulate(only: [], () => {
+      tasks.map_index(3, i => {
+        if i == 0 {
+          withdraw(clerk, 3).status()
+        } else {
+          correct(clerk, 3, "2027-0{i}-01", "1").status()
+        }
+      })
+    })
+
+    expect statuses.sorted() == [303, 409, 409] and stored_entries() == 5
+  })
+}
+
+test "a correction and a publishing that race for a date never both get it" {
+  with_server([corrected], () => {
+    clerk = signed_in("admin")
+    statuses = simulate(only: [], () => {
+      tasks.map_index(2, i => {
+        if i == 0 {
+          publish(clerk, "2027-06-01", "1").status()
+        } else {
+          correct(clerk, 3, "2027-06-01", "2").status()
+        }
+      })
+    })
+
+    expect statuses.sorted() == [303, 409] and stored_entries() == 5
+  })
+}
+
+test "a correction that's sent again after a fault makes one entry" {
+  with_server([corrected], () => {
+    clerk = signed_in("admin")
+    first = simulate(only: [:lost_reply], () => correct(clerk, 3, "2027-03-01", "1"))
+    was_saved = stored_entries() == 5
+    if first.end is :status(303) { expect was_saved }
+    expect correct(clerk, 3, "2027-03-01", "1").status() == if was_saved { 409 } else { 303 }
+    expect stored_entries() == 5
   })
 }
