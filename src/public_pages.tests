@@ -1,8 +1,9 @@
-// Compares every figure on the pages and in the sheets with a model, as clerks publish schedules
-// for several ordinances. The model uses none of the program's code, and no library for dates or
-// money.
+// Compares every figure on the pages and in the sheets with a model, as clerks publish, correct
+// and withdraw schedules for several ordinances. The model uses none of the program's code, and no
+// library for dates or money.
 import keys { FakeKeys }
 import server/scenarios { Reply, TestClient, anonymous }
+import ./editions { citation_in }
 import ./main { between, press_publish, signed_in, with_server, words, words_in }
 
 with scenarios
@@ -147,14 +148,23 @@ fn Entry.typed(self) -> Text {
   "{calendar[@first()]}{end}{["\r\n", ", ", ";"][Int(@separator)]}"
 }
 
-fn check_ordinance(id: Int, fines: [Fine], entries: [Entry]) {
+fn days_in(entries: [Entry]) -> List<Int> {
   var days = List<Int>()
   for day in 0..calendar.size {
     if entries.any(entry => entry.first() <= day <= entry.last()) { days.push(day) }
   }
 
+  days
+}
+
+fn price_page(id: Int, entries: [Entry], edition: Str) -> Reply {
   typed = entries.map(entry => entry.typed()).join("")
-  page = anonymous().get("/ordinances/{id}?days={typed.percent_encode()}")
+  anonymous().get("/ordinances/{id}?{edition}&days={typed.percent_encode()}")
+}
+
+// `edition` is the part of an address that names one, and is empty for the latest.
+fn check_ordinance(id: Int, fines: [Fine], entries: [Entry], edition: Str = "") {
+  (days, page) = (days_in(entries), price_page(id, entries, edition))
   expect page.status() == 200 and page.contains("<h1>{id} Rule</h1>")
   (history, calculation) = page.body.cut_text("Price a violation")
   expect table_rows(history) == expected_history(fines)
@@ -165,14 +175,17 @@ fn check_ordinance(id: Int, fines: [Fine], entries: [Entry]) {
   expect page.contains("There's no total")
     == (not days.is_empty() and days.all(day => in_force(fines, day) is none))
 
-  sheet = anonymous().get("/ordinances/{id}/history.csv")
+  sheet = anonymous().get("/ordinances/{id}/history.csv?{edition}")
   expect sheet.body.lines()[1..].map(line => copy line) == expected_sheet(fines, id)
 }
 
+fn fields(given: Fine?) -> Text {
+  fine = given else return ""
+  "effective_on={calendar[fine.from]}&fine={fine.amount.typed}&cap={fine.cap?.typed else ""}"
+}
+
 fn ask_for_review(clerk: TestClient, fine: Fine) -> Reply {
-  cap = fine.cap?.typed else ""
-  body = "effective_on={calendar[fine.from]}&fine={fine.amount.typed}&cap={cap}"
-  clerk.post("/ordinances/{fine.ordinance}/schedules", body, :form)
+  clerk.post("/ordinances/{fine.ordinance}/schedules", fields(fine), :form)
 }
 
 // Reviews and publishes each fine in turn, and looks at every ordinance after each.
@@ -221,4 +234,182 @@ test "one ordinance's schedules never price another's days, or take its dates" {
     Entry { one_end: 5, other_end: 7 },
     Entry { one_end: 0, other_end: 3 },
   ])
+}
+
+// ## Corrections and editions
+
+// Picks one of the schedules that an ordinance has ever had, counting back from the latest.
+type Pick = Int where 0 <= it < 4
+
+type Step = publish(Fine) | correct(Pick, Fine) | withdraw(Pick, OrdinanceId)
+type Steps = List<Step> where 1 <= it.size <= 20
+
+data Published { number: Int, fine: Fine }
+
+// The model keeps a copy of each edition as it's made, and a row of the record's sheet for each.
+data Book {
+  editions: List<List<Published>> = [[]],
+  ever: List<Published> = [],
+  rows: List<Text> = [],
+}
+
+fn Book.standing(self) -> List<Published> { @editions[@editions.size - 1] }
+
+fn by_date(edition: [Published]) -> List<Fine> {
+  edition.map(each => each.fine).sorted_by(fine => fine.from)
+}
+
+fn Book.refusal(self, replaced: Published?, added: Fine?) -> Int? {
+  if replaced is some(gone) and not @standing().has(gone) { return 409 }
+  fine = try added
+  if replaced?.fine == fine { return 400 }
+  if @standing().any(other => other != replaced and other.fine.from == fine.from) {
+    409
+  } else {
+    none
+  }
+}
+
+fn sheet_cells(fine: Fine?) -> Text {
+  known = fine else return ",,"
+  "{calendar[known.from]},{known.amount.cents},{known.cap.map(cap => "{cap.cents}") else ""}"
+}
+
+fn Book.enter(edit self, kind: Str, replaced: Published?, added: Fine?) {
+  number = @editions.size
+  var standing = @standing().filter(each => each != replaced)
+  if added is some(fine) {
+    standing.push(Published { number, fine })
+    @ever.push(Published { number, fine })
+  }
+
+  @editions.push(standing)
+  reason = if replaced is none { "" } else { "Slip {number}" }
+  @rows.push("{number},{kind},{sheet_cells(replaced?.fine)},{sheet_cells(added)},{reason}")
+}
+
+// The calendar's last day stands for all that follow it.
+fn expected_runs(before: [Fine], after: [Fine]) -> List<Text> {
+  prices = List.filled_by(calendar.size, day => (day, price_of(before, day), price_of(after, day)))
+  prices.chunks_by(each => "{each.1} {each.2}").filter_map(run => {
+    (first, was, will_be) = run[0]
+    if was == will_be { return none }
+    is_endless = run[run.size - 1].0 == calendar.size - 1
+    when = if is_endless {
+      "From {calendar[first]} on"
+    } else {
+      "On {dates(run.map(each => each.0))}"
+    }
+
+    some("{when}, the price of a day goes from {was} to {will_be}.")
+  })
+}
+
+fn price_of(fines: [Fine], day: Int) -> Text {
+  in_force(fines, day).map(fine => dollars(fine.charged())) else "not priced"
+}
+
+fn expected_comparison(latest: [Fine], days: [Int]) -> Text {
+  charges = days.filter_map(day => in_force(latest, day)?.charged())
+  left_out = days.size - charges.size
+  only = if left_out == 0 { "" } else { " for the priced days only" }
+  total = if charges.is_empty() { "no total" } else { "a total of {dollars(charges.sum())}{only}" }
+  "{total}, with {left_out.with_noun("day", "days")} not priced."
+}
+
+fn Book.take_step(edit self, clerk: TestClient, id: Int, pick: Pick?, added: Fine?) {
+  if pick is not none and @ever.is_empty() { return }
+  replaced = pick.map(back => @ever[@ever.size - 1 - back % @ever.size])
+  (kind, path) = match (replaced, added) {
+    (none, _) => ("publishing", "")
+    (some(gone), none) => ("withdrawal", "/{gone.number}/withdraw")
+    (some(gone), _) => ("correction", "/{gone.number}/correct")
+  }
+
+  (address, body) =
+    ("/ordinances/{id}/schedules{path}", "{fields(added)}&reason=Slip+{@editions.size}")
+  review = clerk.post(address, body, :form)
+  if @refusal(replaced, added) is some(status) {
+    expect review.status() == status
+    expect clerk.post(address, "{body}&step=publish", :form).status() == status
+    return
+  }
+
+  before = by_date(@standing())
+  @enter(kind, replaced, added)
+  after = by_date(@standing())
+  expect table_rows(review.body) == expected_history(after)
+  if replaced is not none {
+    expect between(review.body, "<li>", "</li>") == expected_runs(before, after)
+  }
+
+  expect press_publish(clerk, review).header("location") == "/ordinances/{id}"
+}
+
+fn Book.check(self, id: Int, entries: [Entry]) {
+  (latest, days) = (by_date(@standing()), days_in(entries))
+  for number, edition in @editions {
+    check_ordinance(id, by_date(edition), entries, "edition={number}")
+    if days.is_empty() { continue }
+    page = price_page(id, entries, "edition={number}")
+    expect between(words(page), "the latest edition has ", "\n")
+      == if number == @editions.size - 1 { [] } else { [expected_comparison(latest, days)] }
+    expect table_rows(anonymous().get(citation_in(page)).body) == table_rows(page.body)
+  }
+
+  expect anonymous().get("/ordinances/{id}?edition={@editions.size}").status() == 404
+
+  // The model leaves out the ordinance's name and the time.
+  expect anonymous().get("/ordinances/{id}/record.csv").body.lines()[1..].map(line => {
+    cells = line.split(',').list()
+    "{cells[1]},{cells[3..].join(",")}"
+  }) == @rows
+}
+
+// Looks at an ordinance's latest edition after each step, and at every edition at the end.
+fn compare_editions_with_model(steps: [Step], entries: [Entry]) {
+  with_server(() => {
+    (clerk, every_day) = (signed_in("admin"), [Entry { one_end: 0, other_end: 7 }])
+    var books = List.filled(3, Book {})
+    for id in 1..=3 {
+      expect clerk.post("/ordinances", "code={id}&title=Rule", :form).status() == 303
+    }
+
+    for step in steps {
+      id = match step {
+        :publish(fine) | :correct(_, fine) => fine.ordinance
+        :withdraw(_, ordinance) => ordinance
+      }
+
+      match step {
+        :publish(fine) => books[id - 1].take_step(clerk, id, none, fine)
+        :correct(pick, fine) => books[id - 1].take_step(clerk, id, pick, fine)
+        :withdraw(pick, _) => books[id - 1].take_step(clerk, id, pick, none)
+      }
+
+      check_ordinance(id, by_date(books[id - 1].standing()), every_day)
+    }
+
+    for at, book in books { book.check(at + 1, entries) }
+  })
+}
+
+test "reviews, records and every edition agree with a model" (steps: Steps, entries: Entries) {
+  compare_editions_with_model(steps, entries)
+}
+
+test "a schedule that's moved past others changes only its own days, and no other ordinance's" {
+  steps: List<Step> = [
+    :publish(Fine { ordinance: 2, from: 2, amount: :steep }),
+    :publish(Fine { ordinance: 1, from: 3, amount: :usual }),
+    :publish(Fine { ordinance: 1, from: 5, amount: :nickel }),
+    :publish(Fine { ordinance: 1, from: 1, amount: :steep }),
+    :correct(0, Fine { ordinance: 1, from: 6, amount: :free }),
+    :correct(0, Fine { ordinance: 1, from: 0, amount: :steep, cap: :usual }),
+    :withdraw(0, 2),
+    :withdraw(3, 1),
+    :withdraw(1, 1),
+  ]
+
+  compare_editions_with_model(steps, [Entry { one_end: 0, other_end: 7 }])
 }
