@@ -33,6 +33,19 @@ pub spec fn is_one_more(before: History, after: History, added: Schedule) -> Boo
     and every schedule in after.schedules { schedule == added or before.schedules.has(schedule) }
 }
 
+// `after` has all that `before` has but `removed`, and `added` if there is one, and nothing else.
+pub spec fn is_replacement(
+  before: History,
+  after: History,
+  removed: Schedule,
+  added: Schedule?,
+) -> Bool {
+  every schedule: Schedule {
+    after.schedules.has(schedule)
+      == (added == some(schedule) or (before.schedules.has(schedule) and schedule != removed))
+  }
+}
+
 // Returns the history as it would be with one more schedule, or none if its date is taken.
 pub fn History.plus(self, added: Schedule) -> History? {
   claim never panics
@@ -56,6 +69,9 @@ pub fn History.plus(self, added: Schedule) -> History? {
 }
 
 pub fn History.minus(self, removed: Schedule) -> History {
+  claim never panics
+  claim is_replacement(self, result, removed, none)
+
   History { schedules: @schedules.filter(schedule => schedule != removed) }
 }
 
@@ -66,22 +82,6 @@ pub proof fn same_schedules(one: History, other: History) {
   claim one == other
 
   same_members_sorted(one.schedules, other.schedules, (a, b) => a.first_day() < b.first_day())
-}
-
-// A history that has lost no schedule, and is no longer than it was, hasn't changed.
-pub proof fn same_count(earlier: History, later: History) {
-  require every schedule in earlier.schedules { later.schedules.has(schedule) }
-  require earlier.schedules.size == later.schedules.size
-  claim earlier == later
-
-  prove every j in 0..earlier.schedules.size {
-    every i in 0..j { earlier.schedules[i] != earlier.schedules[j] }
-  } by {
-    dates_rise(earlier, i, j)
-  }
-
-  pigeonhole(earlier.schedules, schedule => schedule, later.schedules)
-  same_schedules(earlier, later)
 }
 
 // The spec's words for it: a schedule has taken effect by `day`, and no other has superseded it.
@@ -140,7 +140,7 @@ pub fn History.periods(self) -> List<Period> {
   List.filled_by(@schedules.size, at => @period_at(at))
 }
 
-proof fn dates_rise(history: History, earlier: Int, later: Int) {
+pub proof fn dates_rise(history: History, earlier: Int, later: Int) {
   require 0 <= earlier < later < history.schedules.size
   decreases later
   claim history.schedules[earlier].first_day() < history.schedules[later].first_day()

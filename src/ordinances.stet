@@ -1,5 +1,6 @@
 // The ordinances and their records as they're stored. No other module can name their tables.
 import error
+import maps
 import sql { Row }
 import time { Date }
 import server/db { Tx }
@@ -10,7 +11,7 @@ import ./accounts { Clerk }
 import ./history { Schedule }
 import ./money { Cents }
 import ./names
-import ./record { Change, Record }
+import ./record { Change, Record, is_edition }
 
 // `code` is how the town cites it, such as "8.04.010".
 pub data Ordinance is Row { id: Int, code: Text, title: Text }
@@ -52,6 +53,8 @@ pub fn find(edit tx: Tx, id: Int) -> Ordinance {
 
 // A Change, as its columns hold it.
 data ChangeRow is Row { replaces: Int?, effective_on: Date?, fine_cents: Cents?, cap_cents: Cents? }
+  where replaces is not none or effective_on is not none,
+    (effective_on is none) == (fine_cents is none)
 
 fn ChangeRow.of(change: Change) -> ChangeRow {
   claim result.change() == change
@@ -66,7 +69,7 @@ fn ChangeRow.of(change: Change) -> ChangeRow {
 
 fn ChangeRow.change(self) -> Change {
   effective_on = @effective_on else return Change { replaces: @replaces }
-  fine_cents = @fine_cents else panic("the database keeps a schedule whole")
+  fine_cents = @fine_cents else panic("a row with a date has a fine")
   Change {
     replaces: @replaces,
     schedule: Schedule { effective_on, fine_cents, cap_cents: @cap_cents },
@@ -128,12 +131,22 @@ fn Group.tables(edit self, edit group: db_group.Tables) {
 
 // This is the record that `record_of` loads.
 fn Group.record(self) -> Record {
+  require @is_numbered()
+  claim never panics
+  claim result.changes.size == @entries.size
+  claim every at in 0..@entries.size {
+    @entries.get(at + 1) is some(entry) and result.changes[at] == entry.change.change()
+  }
+
   Record { changes: List.filled_by(@entries.size, at => @entries[at + 1].change.change()) }
 }
 
-fn Group.is_valid(self) -> Bool {
-  @entries.all((number, _) => 1 <= number <= @entries.size) and @record().has_no_overlap()
+fn Group.is_numbered(self) -> Bool {
+  @entries.all((number, _) => 1 <= number <= @entries.size)
+    and every number in 1..=@entries.size { @entries.has(number) }
 }
+
+fn Group.is_valid(self) -> Bool { @is_numbered() and @record().has_no_overlap() }
 
 // Every change goes through here. Only the server library can make a Clerk, and only for a request
 // that's signed in.
@@ -149,6 +162,12 @@ pub fn update(edit tx: Tx, _: Clerk, id: Int, change: pure fn(edit Group) fails 
       if succeeds and (old group).entries.get(number) is some(entry) {
         group.entries.get(number) == some(entry)
       }
+    }
+
+    // So each edition stays as it is, by `record.editions_never_change`.
+    claim if succeeds and (old group).is_valid() {
+      (old group).entries.size <= group.entries.size
+        and group.record().changes[..(old group).entries.size] == (old group).record().changes
     }
 
     // An ordinance is never removed.
@@ -213,26 +232,31 @@ pub fn publish(
   claim if succeeds { update returned _ }
 
   Proposal { change, reason } = proposal
-  entry = EntryRow { change: ChangeRow.of(change), stamp: stamp_for(edit tx, clerk), reason }
+  stamp = stamp_for(edit tx, clerk)
   update(edit tx, clerk, ordinance.id, group => {
     // It adds this change to the end of the record, and nothing else.
-    claim if succeeds {
+    claim if succeeds and (old group).is_valid() {
       group.record().changes == (old group).record().changes + [change]
     }
 
     // It leaves the history that a review shows, and refuses only what a review does, or a stale
     // review.
-    claim if (old group).record().history_after(change) returns proposed
-        and is_current(reviewed_count, (old group).record()) {
-      succeeds and group.record().history(group.entries.size) == proposed
-    } else {
-      fails
+    claim if (old group).is_valid() {
+      if (old group).record().history_after(change) returns proposed
+          and is_current(reviewed_count, (old group).record()) {
+        succeeds and is_edition(group.record().changes, group.entries.size, proposed)
+      } else {
+        fails
+      }
     }
 
     record = group.record()
     if reviewed_count is some(count) and count != record.latest() { fail stale_review() }
     _ = record.history_after(change)
-    group.entries[record.latest() + 1] = entry
+    entry = EntryRow { change: ChangeRow.of(change), stamp, reason }
+    maps.insert(edit group.entries, record.latest() + 1, entry)
+    prove if (old group).is_valid() { group.is_numbered() }
+    prove if (old group).is_valid() { group.record().changes == record.changes + [change] }
   })
 }
 

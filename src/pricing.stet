@@ -1,6 +1,8 @@
 // Prices a violation by an ordinance's history.
 import ./days { Day, Days, Span, covers, distinct_days }
-import ./history { History, Period, Schedule, is_in_force, is_one_more, one_in_force }
+import ./history {
+  History, Period, Schedule, is_in_force, is_one_more, is_replacement, one_in_force,
+}
 
 // ## What the spec asks for
 // These go through the calendar a day at a time, and only proofs use them.
@@ -25,6 +27,11 @@ spec fn capped_fine(schedule: Schedule) -> Int {
   } else {
     schedule.fine_cents
   }
+}
+
+// What one day costs, or none if it isn't priced.
+pub spec fn price_on(schedules: [Schedule], day: Int) -> Int? {
+  if schedule_on(schedules, day) is some(schedule) { some(capped_fine(schedule)) } else { none }
 }
 
 // The sum, over the distinct days entered before `to`, of the capped fine in force on each.
@@ -159,7 +166,81 @@ pub proof fn earlier_totals_stand(
   same_owed(before, after, added, entered, days.latest + 1)
 }
 
+// The old schedule was in force on this day, or the new one is.
+spec fn is_affected(
+  before: History,
+  after: History,
+  removed: Schedule,
+  added: Schedule?,
+  day: Int,
+) -> Bool {
+  is_in_force(before.schedules, removed, day)
+    or (added is some(schedule) and is_in_force(after.schedules, schedule, day))
+}
+
+// A correction or a withdrawal changes the price of no other day, and so no total for such days.
+pub proof fn other_totals_stand(
+  before: History,
+  after: History,
+  removed: Schedule,
+  added: Schedule?,
+  entered: [Span],
+) {
+  require is_replacement(before, after, removed, added)
+  require every day: Day {
+    if covers(entered, day) { not is_affected(before, after, removed, added, day) }
+  }
+
+  claim price(after, entered).total_cents == price(before, entered).total_cents
+
+  prove every day: Day {
+    if covers(entered, day) {
+      schedule_on(after.schedules, day) == schedule_on(before.schedules, day)
+    }
+  } by {
+    keeps_its_schedule(before, after, removed, added, day)
+  }
+
+  owed_by_same_schedules(before, after, entered, days.latest + 1)
+}
+
 // ## Proofs
+
+proof fn keeps_its_schedule(
+  before: History,
+  after: History,
+  removed: Schedule,
+  added: Schedule?,
+  day: Int,
+) {
+  require is_replacement(before, after, removed, added)
+  claim is_affected(before, after, removed, added, day)
+    or schedule_on(after.schedules, day) == schedule_on(before.schedules, day)
+
+  if is_affected(before, after, removed, added, day) { return }
+  one_in_force(before, day)
+  one_in_force(after, day)
+  if schedule_on(before.schedules, day) is some(was) { prove after.schedules.has(was) }
+  if schedule_on(after.schedules, day) is some(now) { prove before.schedules.has(now) }
+  if schedule_on(before.schedules, day) is some(was)
+      and schedule_on(after.schedules, day) is some(now) {
+    prove was.first_day() == now.first_day()
+    prove is_in_force(before.schedules, now, day)
+  }
+}
+
+proof fn owed_by_same_schedules(before: History, after: History, entered: [Span], to: Int) {
+  require every day: Day {
+    if covers(entered, day) {
+      schedule_on(after.schedules, day) == schedule_on(before.schedules, day)
+    }
+  }
+
+  decreases to - days.earliest
+  claim owed(after.schedules, entered, to) == owed(before.schedules, entered, to)
+
+  if to > days.earliest { owed_by_same_schedules(before, after, entered, to - 1) }
+}
 
 proof fn same_owed(before: History, after: History, added: Schedule, entered: [Span], to: Int) {
   require is_one_more(before, after, added)
