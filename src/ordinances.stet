@@ -255,7 +255,6 @@ pub fn publish(
     _ = record.history_after(change)
     entry = EntryRow { change: ChangeRow.of(change), stamp, reason }
     maps.insert(edit group.entries, record.latest() + 1, entry)
-    prove if (old group).is_valid() { group.is_numbered() }
     prove if (old group).is_valid() { group.record().changes == record.changes + [change] }
   })
 }

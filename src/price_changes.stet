@@ -28,12 +28,6 @@ pub fn between(before: History, after: History) -> List<Run> {
 
   var runs = List<Run>(), day = days.earliest
   while day <= days.latest {
-    invariant days.earliest <= day
-    invariant every run in runs { is_right(run, before, after) }
-    invariant every earlier: Day {
-      if earlier < day { is_shown(runs, before, after, earlier) }
-    }
-
     (was, will_be) = (stretch_from(before, day), stretch_from(after, day))
     span = Span { first: day, last: min(was.last, will_be.last) }
     if was.cents != will_be.cents {

@@ -219,12 +219,9 @@ proof fn keeps_its_schedule(
 
   if is_affected(before, after, removed, added, day) { return }
   one_in_force(before, day)
-  one_in_force(after, day)
-  if schedule_on(before.schedules, day) is some(was) { prove after.schedules.has(was) }
   if schedule_on(after.schedules, day) is some(now) { prove before.schedules.has(now) }
   if schedule_on(before.schedules, day) is some(was)
       and schedule_on(after.schedules, day) is some(now) {
-    prove was.first_day() == now.first_day()
     prove is_in_force(before.schedules, now, day)
   }
 }

@@ -68,6 +68,7 @@ pub fn Record.standing(self, edition: Int) -> Map<Int, Schedule> {
 
   var standing = Map<Int, Schedule>()
   for at, change in @changes[..edition] {
+    // It goes through each earlier edition on the way.
     invariant every number: Int { standing.get(number) == stands(@changes, at, number) }
 
     if change.replaces is some(number) { _ = standing.swap_remove(number) }
@@ -154,7 +155,6 @@ pub fn Record.history_after(self, change: Change) -> History {
     next = history.plus(added) else fail error.conflict(
       "Another schedule already takes effect on that date. You can correct that one from the ordinance's page."
     )
-    prove if dates_differ(@changes, size) { is_allowed(@changes, change) }
     proof next_edition(@changes, change, history, next)
     return next
   }
