@@ -2,8 +2,8 @@
 
 An HTTP service that publishes a town's ordinance penalty schedules as pages, and keeps them in Postgres.
 
-- **Anyone** can read an ordinance's history, download it as a CSV sheet, and price a violation. The calculator takes dates and ranges, prices each day by the schedule in force that day, and breaks the total down by schedule.
-- **Clerks** sign in to add ordinances and publish schedules. A schedule has an effective date, a fine per day and an optional cap per day, and is in force until the next one's date.
+- **Anyone** can read an ordinance's history, download it as a CSV sheet, and price a violation. The calculator takes dates and ranges, prices each day by the schedule in force that day, and breaks the total down by schedule. They can also read the record of every change, and price days in any earlier edition.
+- **Clerks** sign in to add ordinances, and to publish, correct and withdraw schedules. A schedule has an effective date, a fine per day and an optional cap per day, and is in force until the next one's date.
 - **Admins** are clerks who also add and remove clerks. An admin may remove any admin who was added before them.
 
 ## Running it
@@ -16,6 +16,7 @@ Sign in under "For clerks", and add an ordinance and a schedule. Then these work
 
     curl 'http://127.0.0.1:8080/ordinances/1?days=2027-03-01+to+2027-03-14,2027-04-02'
     curl http://127.0.0.1:8080/ordinances/1/history.csv
+    curl http://127.0.0.1:8080/ordinances/1/record.csv
 
 For production, `stet release` writes the program to out/. Put it behind a proxy that serves HTTPS.
 
@@ -27,6 +28,9 @@ For production, `stet release` writes the program to out/. Put it behind a proxy
 | `HOSTS` | The names that the site answers to |
 | `STET_BEHIND_PROXY` | Set it to `https` behind that proxy, which also marks the sign-in cookie as Secure |
 
+### Upgrading from a build that had no record
+The first start makes a database's schedules the first entries of their records. Stop the old copies then. One that's still running can't publish, and goes on showing the schedules as they were. It won't start again on that database, so take a backup if you may want to go back. The table `schedule` keeps its rows, but nothing reads it any more.
+
 ### Replacing an admin
 Do this when an admin leaves, or their password is lost or stolen.
 1. Set `ADMIN_NAME` to a name that nobody has and that has never been in the settings, and `ADMIN_PASSWORD` to a new password. Any other name adds nobody.
@@ -36,42 +40,72 @@ Do this when an admin leaves, or their password is lost or stolen.
 
 What the old admin published stays. Starting with their name in the settings doesn't bring them back.
 
+## Putting a mistake right
+Say that you published $750 for $75.
+1. Sign in, open the ordinance, and press Correct beside that schedule. If it shouldn't be there at all, press Withdraw, which leaves its days to the schedule before it.
+2. Change the date, the fine or the cap, and give a reason. Anyone can read the reason, and it can't be taken back.
+3. Press Review, and check the days whose price changes and the history as it will be. Then publish it.
+
+That adds an entry to the ordinance's record, which is linked from its page. The wrong schedule stays there, and in the editions that had it.
+
+A script can skip the review. It names a schedule by the number of the entry that published it, or that last corrected it:
+
+    curl --cookie-jar jar http://127.0.0.1:8080/sign-in -d name=admin -d password=choose-a-long-secret
+    curl --cookie jar http://127.0.0.1:8080/ordinances/1/schedules/2/correct \
+      -d 'effective_on=2027-03-01&fine=75&cap=&reason=Typed+750+for+75&step=publish'
+    curl --cookie jar http://127.0.0.1:8080/ordinances/1/schedules/1/withdraw -d 'reason=Never+passed&step=publish'
+
+## Citing a price
+Edition N is the schedules that stood just after entry N. Every price says which edition it's from, and has a link to the same days in that edition. Copy that link into the notice or the decision, and not the address in your browser's bar, which may follow the latest edition:
+
+    http://127.0.0.1:8080/ordinances/1?edition=2&days=2027-02-27+to+2027-03-03
+
+It always gives the same breakdown and total. If there's a later edition by then, the page says so, and gives that one's total too. The history's sheet takes `edition=2` in the same way, and each entry in the record links to its edition.
+
 ## What's proved
-For any history and any days:
+For any edition's history and any days:
 - The total is the sum, over the distinct days entered, of the fine in force on each, with that day's cap applied. A day never costs more than its fine or its cap, and no total overflows.
 - The breakdown has one line for each schedule that prices a day, and no other, oldest first. Each priced day is under the schedule in force on it, and the lines add up to the total.
 - The days reported as not priced are exactly those entered that come before the first schedule. If no day is priced there's no total, and not a total of zero.
 - No day has two schedules in force.
 - Adding a schedule to a history changes no total for days before its effective date.
+- A correction or a withdrawal changes the price only of days on which the old schedule was in force, or the new one is.
+- When two histories are compared for a review, every day whose price changes is in one of the runs, no other day is, and each run has its days' prices before and after.
 - The calculator skips no entry: each one that isn't blank is read as a date or a range, or nothing is priced.
+
+For any record:
+- Edition N has just the schedules that entries 1 to N published, and that none of those entries corrected or withdrew.
+- Later entries never change an edition's history, and so never change a price in it.
 
 For every change that the server makes to an ordinance:
 - It needs a signed-in clerk.
-- It doesn't edit or remove a published schedule, put two on one date, or remove the ordinance.
-- Only publishing changes a history. Adding or renaming an ordinance leaves its schedules alone.
+- It doesn't edit or remove an entry, leave two standing schedules on one date, or remove the ordinance. New entries go at the end.
+- Only publishing, correcting and withdrawing change a record. Adding or renaming an ordinance leaves it alone.
 
-For publishing:
-- It adds the form's schedule to the ordinance's history, and nothing else, so earlier totals stand.
-- It leaves the history that a review of that schedule shows. The dates and the price in the review's opening sentence are only tested.
-- It never adds a schedule that takes effect before 1600-01-01.
-- A valid schedule is turned down only if its date is taken, or the ordinance no longer has as many schedules as it had at the review. If it has as many, and has lost none, its history is the one that was reviewed.
+For publishing, correcting and withdrawing:
+- Each adds exactly one entry. The next edition is the last one without the old schedule and with the new one, as apply, so the totals above stand.
+- Each leaves the history that its review shows. The dates and the price in a new schedule's opening sentence are only tested.
+- None adds a schedule that takes effect before 1600-01-01.
+- Once its form has been read, one is turned down just if the old schedule doesn't stand, the new one is the same, another standing schedule has its date, or the record no longer has as many entries as it had at the review.
 
 For the routes:
 - Every one that saves needs a sign-in, apart from signing in itself. Those on the page of clerks need an admin.
 
 ### Where the proofs stop
-They're about histories, days and amounts as values, and about what a change does to one ordinance's rows once they're loaded. They don't reach the SQL, which dates and amounts a typed text stands for, or the text of a page or a sheet. So it's only tested that a page is given its own ordinance's schedules, and that the Publish button sends back what was reviewed. A schedule that's posted without a review is published without one. The proofs assume that a request doesn't run out of time, which publishing does at about 10,000 schedules for one ordinance. The server library is trusted to say who is signed in, and to lock, load and save the rows.
+They're about records, histories, days and amounts as values, and about what a change does to one ordinance's rows once they're loaded. They don't reach the SQL, which dates and amounts a typed text stands for, or the text of a page or a sheet. So it's only tested that a page is given its own ordinance's entries and the edition that its address names, that a review compares the latest history with the new one, and that its button sends back what was reviewed. A change that's posted without a review is saved without one. The proofs are about requests that don't panic or run out of time, which a change does at about 10,000 standing schedules for one ordinance. They take it that the stored entries are numbered from 1 with no gap, and that no two standing schedules share a date. The server library is trusted to say who is signed in, and to lock, load and save the rows.
 
 ## What's checked as it runs
-The database also refuses to update or delete a schedule, to hold two for one date, to delete an ordinance or to empty either table, whichever program asks. A history is checked to be in date order each time it's loaded.
+Whichever program asks, the database also refuses to update or delete an entry, to skip a number, to replace a schedule that doesn't stand or without a reason, to let two stand on one date, to delete an ordinance or to empty either table. A history is checked to be in date order each time it's worked out.
 
 ## What's only tested
-- **From the forms to the figures.** src/public_pages.tests has a clerk review and publish generated schedules for three ordinances, through the real server and database. After each one, it compares every ordinance's history, breakdown, unpriced days and sheet with a model. That uses eight days around a leap day, and five amounts from $0 to the largest.
-- **Reading dates and amounts,** on generated years and amounts from their whole range, and on bad entries.
+- **From the forms to the figures.** src/public_pages.tests has a clerk review and publish generated schedules for three ordinances, through the real server and database. After each one, it compares every ordinance's history, breakdown, unpriced days and sheet with a model. That uses eight days around a leap day, and five amounts from $0 to the largest. A second model adds corrections and withdrawals. It compares each refusal, each review's runs of days and the record's sheet, and then every edition's page, sheet, link to cite and latest total.
+- **The record's page and sheet:** times, reasons, and that only a signed-in clerk sees clerks' names, even a removed one's.
+- **Upgrading** a database that has schedules and no record.
+- **Reading dates and amounts,** on generated years and amounts from their whole range, and on bad entries. Reasons and editions' numbers are tested on examples.
 - **Ordinances' codes:** their order in the list, and that no two differ only in case, spacing or unseen characters, even if they're added at once.
-- **Clerks publishing at the same time,** a review that's been overtaken, and a form that's sent twice.
+- **Clerks publishing, correcting and withdrawing at the same time,** a review that's been overtaken, and a form that's sent twice.
 - **Signing in and managing clerks,** including that a refused sign-in's page doesn't tell who has an account.
 - **Which admin may remove which.** src/clerks.tests compares generated restarts, additions and removals with a model. It also tests that the newest admin stays, that a removal changes no schedule, and that someone who is removed saves nothing, even by a post that's under way. test/admins.sh starts four copies at once, each with its own admin.
-- **Size.** test/largest.sh runs the built server on the largest fine from 1600 to 9999, and on 1,000 schedules with 2,000 separate days.
+- **Size.** test/largest.sh runs the built server on the largest fine from 1600 to 9999, and on 1,000 schedules with 2,000 separate days. test/longest_record.sh runs it on 3,000 entries with the longest reasons.
 
 NOTES.md has the open questions about the spec, and the smaller rules.

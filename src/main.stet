@@ -24,7 +24,7 @@ import ./schedule_forms
 // Apart from the library's own, every write is a clerk's, and keeps the rules in ordinances.stet.
 claim never uses Db.write except [ordinances.update]
 
-// So a history changes only by publishing, which is proved to leave earlier totals alone.
+// So the schedules change only by `publish`, which is proved to add one entry to the record.
 claim never uses ordinances.update except [ordinances.save_heading, ordinances.publish]
 
 fn add_routes(edit router: http.Router<Text>) {
