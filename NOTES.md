@@ -1,7 +1,7 @@
 # Notes
 
 ## Open questions
-- **Can a reason ever be taken down?** It's public, and the record is never edited, so a resident's name or an insult that's typed into one stays for good. The form and the review both warn that it's public. The alternative is to let an admin hide a reason's text, which would change no edition.
+- **Which row pays for a day that's in two dates or ranges?** No day is charged twice, and the rows have to add up to the total, so only one can. It's the first that was typed, and the later row says how many of its days were already charged. So that row's amount is less than it would be by itself, and typing them in another order moves the amount between them. The alternative is to refuse dates and ranges that overlap, which the calculator has always accepted.
 
 ## Rules that must always hold
 The first three hold within every edition.
@@ -19,6 +19,9 @@ The first three hold within every edition.
 12. Every change to an ordinance's schedules has exactly one entry in its record.
 13. A correction or a withdrawal changes the price only of days on which the old schedule was in force, or the new one is.
 14. Visitors never see clerks' names, and no sheet has them.
+15. A reason can't be taken down. The form and the review both warn the clerk that it's public.
+16. The amounts in the rows of "By date or range" add up to the total that the page shows.
+17. The link to cite opens the same rows, in the same order.
 
 ## Other rules
 - A day costs the lower of the fine and the cap.
@@ -29,6 +32,8 @@ The first three hold within every edition.
 - The calculator's entries are separated by lines, commas or semicolons, and a range includes both ends. If one entry is bad, nothing is priced.
 - The days go in the page's address, which has room for about 2,000 separate dates. A range may be of any length.
 - When some days aren't priced, the total says that it's for the priced days only.
+- Two or more dates or ranges get the table "By date or range", even if they're the same or none is priced. Its rows are numbered from 1 in the order typed, and are never joined. A blank line has no row, and a range of one day is shown as that date.
+- A row's days are all those in its date or range. Under its amount, it says how many of them aren't priced, and how many were already charged in a row above. A row that's left with no day to charge has "not priced" or "charged above" for its amount, and never $0.00.
 - Before they publish a schedule, a clerk is shown the days that it will price and the history as it will be. Before they correct or withdraw one, they're shown that history and each run of days whose price changes, with the price before and after. If the record gets another entry meanwhile, nothing is saved, and they get 409 and the review again.
 - A clerk's script may publish, correct or withdraw without a review.
 - A correction replaces a schedule's date, fine and cap in one step. Another standing schedule's date gets 409, and changing nothing gets 400.
@@ -41,8 +46,8 @@ The first three hold within every edition.
 - Schedules from before there was a record are its first entries, in the order that they were published, with time and clerk "not recorded".
 - Edition N is the schedules that stood just after entry N, and edition 0 has none. An edition that doesn't exist yet gets 404, however large its number. Anything but digits gets 400.
 - If a page's address names an edition, its calculator and its download stay in that edition, even if it's the latest.
-- An earlier edition's page says that it isn't the latest, and offers clerks nothing to change. Under a price, it gives the latest edition's total for those days, and how many of them that leaves not priced.
-- Every price names its edition, and links to the same days in it. The link has the days in order, with those that follow each other as a range.
+- An earlier edition's page says that it isn't the latest, and offers clerks nothing to change. Under a price and its tables, one sentence gives the latest edition's total for those days, and how many of them that leaves not priced.
+- Every price names its edition, and links to the same days in it. The link has the dates and ranges in the order typed, with none joined or left out. One that was cited when links joined and sorted the days gives the same breakdown and total, and its rows are the joined ranges.
 - An ordinance has a code of up to 100 characters and a title of up to 500, and each needs a character that can be seen. A clerk may correct either, and of two corrections the later wins. An ordinance may have no schedule yet.
 - A code is refused if it differs from another only in case, in the kind or number of its spaces, in characters that can't be seen, or in how an accent was typed.
 - An ordinance can have a few thousand entries, which is enough. At about 10,000 standing schedules, another change runs out of time and fails.
