@@ -1,6 +1,6 @@
 // The calculator on an ordinance's page. Its form is a GET, so a price has a link to share.
 import markup
-import ./days { Days, Span }
+import ./days { Span }
 import ./editions { Edition }
 import ./forms
 import ./history_view
@@ -37,7 +37,7 @@ pub fn render(ordinance_id: Int, edition: Edition, latest: Edition?, typed: Str)
 // Dates, commas and plus signs need no escaping. Left as they are, the days take no more room in
 // this address than they did in the form's, which may have been nearly full.
 fn citation(ordinance_id: Int, edition: Edition, entered: [Span]) -> Text {
-  listed = typed_days.show(Days.of(entered).spans).replace(", ", ",").replace(" ", "+")
+  listed = typed_days.show(entered).replace(", ", ",").replace(" ", "+")
   "/ordinances/{ordinance_id}?edition={edition.number}&days={listed}"
 }
 

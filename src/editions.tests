@@ -98,7 +98,8 @@ test "a price links to the same days in its edition, and that link's price stays
     expect words(page).contains("This price is from edition 4.")
     expect words(page).ends_with("Total 4 $300.00")
     link = citation_in(page)
-    expect link == "/ordinances/1?edition=4&days=2027-03-01+to+2027-03-03,2027-03-09"
+    expect link
+      == "/ordinances/1?edition=4&days=2027-03-09,2027-03-02+to+2027-03-03,2027-03-01,2027-03-03"
 
     expect publish(signed_in("admin"), "2027-03-03", "1").status() == 303
     cited = anonymous().get(link)
@@ -106,6 +107,14 @@ test "a price links to the same days in its edition, and that link's price stays
       and words(cited).ends_with(
         "Total 4 $300.00 For the same days, the latest edition has a total of $152.00, with 0 days not priced."
       )
+  })
+}
+
+test "a link that was cited when links joined and sorted the days still gives its price" {
+  with_server([corrected], () => {
+    link = "/ordinances/1?edition=2&days=2027-03-01+to+2027-03-03,2027-03-09"
+    cited = anonymous().get(link)
+    expect total_in(cited) == "Total|4||$3,000.00" and citation_in(cited) == link
   })
 }
 
