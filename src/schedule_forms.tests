@@ -173,6 +173,7 @@ test "a withdrawal leaves its days to the schedule before, and frees its date" {
     review = withdraw(clerk, 5, step: "review")
     expect runs_in(review) == ["From 2027-03-02 on, the price of a day goes from $90.00 to $75.00."]
     expect words(review).contains("2027-03-01 until superseded $75.00") and stored_entries() == 5
+    expect words(review).contains("The reason, which is public")
     expect press_publish(clerk, review).header("location") == "/ordinances/1"
     expect words(price_in(6)).ends_with("Total for the priced days only 3 $225.00")
 
