@@ -1,8 +1,8 @@
 // The days whose price differs between two histories, which a review shows.
 import ./days { Day, Span }
-import ./history { History, dates_rise, is_in_force, one_in_force }
+import ./history { History }
 import ./money { Cents }
-import ./pricing { price_on }
+import ./pricing { price_on, stretch_from }
 
 // Days in a row that each cost `before`, and will cost `after`. None means not priced.
 pub data Run { span: Span, before: Cents?, after: Cents? }
@@ -38,42 +38,6 @@ pub fn between(before: History, after: History) -> List<Run> {
   }
 
   runs
-}
-
-// What a day costs, and the last day before the next schedule.
-data Stretch { cents: Cents?, last: Day }
-
-fn stretch_from(history: History, day: Day) -> Stretch {
-  claim day <= result.last
-  claim every later: Day {
-    if day <= later <= result.last { price_on(history.schedules, later) == result.cents }
-  }
-
-  schedules = history.schedules
-  started = schedules.partition_point(schedule => schedule.first_day() <= day)
-  prove every later: Day {
-    if started == schedules.size or later < schedules[started].first_day() {
-      if started == 0 {
-        price_on(schedules, later) is none
-      } else if day <= later {
-        price_on(schedules, later) == some(schedules[started - 1].daily_cents())
-      }
-    }
-  } by {
-    prove every j in 0..schedules.size {
-      every i in 0..j { schedules[i].first_day() < schedules[j].first_day() }
-    } by {
-      dates_rise(history, i, j)
-    }
-
-    if started > 0 and day <= later { prove is_in_force(schedules, schedules[started - 1], later) }
-    one_in_force(history, later)
-  }
-
-  Stretch {
-    cents: if started == 0 { none } else { schedules[started - 1].daily_cents() },
-    last: if schedules.get(started) is some(next) { next.first_day() - 1 } else { days.latest },
-  }
 }
 
 fn add_last(edit runs: List<Run>, run: Run) {

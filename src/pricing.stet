@@ -1,8 +1,9 @@
 // Prices a violation by an ordinance's history.
 import ./days { Day, Days, Span, covers, distinct_days }
 import ./history {
-  History, Period, Schedule, is_in_force, is_one_more, is_replacement, one_in_force,
+  History, Period, Schedule, dates_rise, is_in_force, is_one_more, is_replacement, one_in_force,
 }
+import ./money { Cents }
 
 // ## What the spec asks for
 // These go through the calendar a day at a time, and only proofs use them.
@@ -149,6 +150,42 @@ pub fn price(history: History, entered: [Span]) -> Price {
   total_cents: Int? = if lines.is_empty() { none } else { lines.sum(line => line.cents) }
   unpriced = if history.before_first() is some(span) { violated.during(span) } else { Days.of([]) }
   Price { lines, unpriced, total_cents }
+}
+
+// What a day costs, and the last day before the next schedule.
+pub data Stretch { cents: Cents?, last: Day }
+
+pub fn stretch_from(history: History, day: Day) -> Stretch {
+  claim day <= result.last
+  claim every later: Day {
+    if day <= later <= result.last { price_on(history.schedules, later) == result.cents }
+  }
+
+  schedules = history.schedules
+  started = schedules.partition_point(schedule => schedule.first_day() <= day)
+  prove every later: Day {
+    if started == schedules.size or later < schedules[started].first_day() {
+      if started == 0 {
+        price_on(schedules, later) is none
+      } else if day <= later {
+        price_on(schedules, later) == some(schedules[started - 1].daily_cents())
+      }
+    }
+  } by {
+    prove every j in 0..schedules.size {
+      every i in 0..j { schedules[i].first_day() < schedules[j].first_day() }
+    } by {
+      dates_rise(history, i, j)
+    }
+
+    if started > 0 and day <= later { prove is_in_force(schedules, schedules[started - 1], later) }
+    one_in_force(history, later)
+  }
+
+  Stretch {
+    cents: if started == 0 { none } else { schedules[started - 1].daily_cents() },
+    last: if schedules.get(started) is some(next) { next.first_day() - 1 } else { days.latest },
+  }
 }
 
 // Adding a schedule changes no total for days before its effective date.
