@@ -10,6 +10,8 @@ pub const latest = 2_932_896
 // The days from `first` to `last`, including both.
 pub data Span { first: Day, last: Day } where first <= last
 
+pub fn Span.count(self) -> Int { @last - @first + 1 }
+
 pub spec fn covers(spans: [Span], day: Int) -> Bool {
   any span in spans { span.first <= day <= span.last }
 }
@@ -82,6 +84,22 @@ pub fn Days.during(self, window: Span) -> Days {
 
     (first, last) = (max(span.first, window.first), min(span.last, window.last))
     if first <= last { spans.push(Span { first, last }) }
+  }
+
+  Days { spans }
+}
+
+// Returns those of these days that aren't in `gap`.
+pub fn Days.without(self, gap: Span) -> Days {
+  var spans = List<Span>()
+  for span in @spans {
+    if span.first < gap.first {
+      spans.push(Span { first: span.first, last: min(span.last, gap.first - 1) })
+    }
+
+    if gap.last < span.last {
+      spans.push(Span { first: max(span.first, gap.last + 1), last: span.last })
+    }
   }
 
   Days { spans }

@@ -6,6 +6,9 @@ test "spans that overlap or touch are joined, in order" {
   expect days.count() == 14
   expect days.during(span(10, 20)).spans == [span(10, 10), span(12, 12), span(20, 20)]
   expect days.during(span(13, 19)).is_empty()
+  expect days.without(span(10, 20)).spans == [span(1, 9), span(21, 22)]
+  expect days.without(span(2, 9)).spans == [span(1, 1), span(10, 10), span(12, 12), span(20, 22)]
+  expect days.without(span(earliest, latest)).is_empty()
 }
 
 test "no spans make no days" { expect Days.of([]).count() == 0 }
