@@ -4,6 +4,7 @@ import ./days { Span }
 import ./editions { Edition }
 import ./forms
 import ./history_view
+import ./itemized { Item }
 import ./money
 import ./pricing { Line, Price }
 import ./typed_days
@@ -24,12 +25,18 @@ pub fn render(ordinance_id: Int, edition: Edition, latest: Edition?, typed: Str)
 
   if entered.is_empty() { return (section(edition, typed, ""), 200) }
   price = pricing.price(edition.history, entered)
+  by_item: Html = if entered.size < 2 {
+    ""
+  } else {
+    item_table(itemized.items(edition.history, entered), price)
+  }
+
   comparison: Html = if latest is some(newer) { latest_total(newer, entered) } else { "" }
   outcome: Html = """
     <p>This price is from edition {edition.number}. To cite it, use this
     <a href="{citation(ordinance_id, edition, entered)}">link to the same days in edition {edition.number}</a>,
     whose price never changes.</p>
-    {unpriced_notice(price)}{breakdown(price)}{comparison}
+    {unpriced_notice(price)}{breakdown(price)}{by_item}{comparison}
     """
   (section(edition, typed, outcome), 200)
 }
@@ -86,17 +93,20 @@ fn unpriced_notice(price: Price) -> Html {
 
 fn breakdown(price: Price) -> Html {
   total = price.total_cents else return "<p>There's no total, since no day could be priced.</p>"
-  label = if price.unpriced.is_empty() { "Total" } else { "Total for the priced days only" }
   priced_days = price.lines.sum(line => line.days.count())
   """
     <div class="wide"><table>
     <thead><tr><th>Schedule of</th><th>Dates</th><th class="amount">Days</th>
     <th class="amount">Per day</th><th class="amount">Amount</th></tr></thead>
     <tbody>{price.lines.map(row)}</tbody>
-    <tfoot><tr><th colspan="2">{label}</th><td class="amount">{priced_days.with_commas()}</td>
+    <tfoot><tr><th colspan="2">{total_label(price)}</th><td class="amount">{priced_days.with_commas()}</td>
     <td></td><td class="amount">{money.show(total)}</td></tr></tfoot>
     </table></div>
     """
+}
+
+fn total_label(price: Price) -> Str {
+  if price.unpriced.is_empty() { "Total" } else { "Total for the priced days only" }
 }
 
 fn row(line: Line) -> Html {
@@ -113,6 +123,50 @@ fn row(line: Line) -> Html {
     <td class="amount">{money.show(schedule.daily_cents())}{cap_note}</td>
     <td class="amount">{money.show(line.cents)}</td></tr>
     """
+}
+
+fn item_table(items: [Item], price: Price) -> Html {
+  rows = List.filled_by(items.size, at => item_row(at + 1, items[at]))
+  (label, total) = if price.total_cents is some(cents) {
+    (total_label(price), money.show(cents))
+  } else {
+    ("Total", "not priced")
+  }
+
+  """
+    <h3>By date or range</h3>
+    <div class="wide"><table>
+    <thead><tr><th>No.</th><th>Date or range</th><th class="amount">Days</th>
+    <th class="amount">Amount</th></tr></thead>
+    <tbody>{rows}</tbody>
+    <tfoot><tr><th colspan="3">{label}</th><td class="amount">{total}</td></tr></tfoot>
+    </table></div>
+    """
+}
+
+fn item_row(number: Int, item: Item) -> Html {
+  """
+    <tr><td>{number}</td><td>{typed_days.show([item.span])}</td>
+    <td class="amount">{item.span.count().with_commas()}</td>
+    <td class="amount">{item_amount(item)}</td></tr>
+    """
+}
+
+// An amount that leaves out some of its row's days says so, since it may be copied into a decision.
+fn item_amount(item: Item) -> Html {
+  (unpriced, repeated) = (item.unpriced.count(), item.charged_earlier())
+  unpriced_note = left_out_note(unpriced, "not priced")
+  if item.cents is some(cents) {
+    "{money.show(cents)}{unpriced_note}{left_out_note(repeated, "charged above")}"
+  } else if repeated > 0 {
+    "charged above{unpriced_note}"
+  } else {
+    "not priced"
+  }
+}
+
+fn left_out_note(count: Int, why: Str) -> Html {
+  if count == 0 { "" } else { "<br><span class='hint'>{count_days(count)} {why}</span>" }
 }
 
 fn count_days(count: Int) -> Text {

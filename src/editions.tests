@@ -96,16 +96,17 @@ test "a price links to the same days in its edition, and that link's price stays
   with_server([corrected], () => {
     page = calculate("2027-03-09;2027-03-02 to 2027-03-03\r\n2027-03-01, 2027-03-03")
     expect words(page).contains("This price is from edition 4.")
-    expect words(page).ends_with("Total 4 $300.00")
+    expect total_in(page) == "Total|4||$300.00"
     link = citation_in(page)
     expect link
       == "/ordinances/1?edition=4&days=2027-03-09,2027-03-02+to+2027-03-03,2027-03-01,2027-03-03"
 
     expect publish(signed_in("admin"), "2027-03-03", "1").status() == 303
     cited = anonymous().get(link)
+    expect total_in(cited) == "Total|4||$300.00"
     expect citation_in(cited) == link
       and words(cited).ends_with(
-        "Total 4 $300.00 For the same days, the latest edition has a total of $152.00, with 0 days not priced."
+        "Total $300.00 For the same days, the latest edition has a total of $152.00, with 0 days not priced."
       )
   })
 }
@@ -134,7 +135,8 @@ test "a price for as many days as an address has room for can be cited" {
   with_server([corrected], () => {
     listed = List.filled_by(2400, i => "{3000 + i}-01-01").join(",")
     cited = anonymous().get(citation_in(calculate(listed)))
-    expect words(cited).ends_with("Total 2,400 $180,000.00")
+    expect total_in(cited) == "Total|2,400||$180,000.00"
+    expect words(cited).ends_with("2400 5399-01-01 1 $75.00 Total $180,000.00")
   })
 }
 

@@ -499,7 +499,7 @@ test "the page breaks a total down by schedule, and counts a day once" {
     shown = words(calculate("2026-06-28 to 2026-07-02\r\n2026-07-01\r\n2026-02-01"))
     expect shown.contains("2026-01-01 2026-02-01, 2026-06-28 to 2026-06-30 4 $50.00 $200.00")
     expect shown.contains("2026-07-01 to 2026-07-02 2 $75.00 capped from $100.00 $150.00")
-    expect shown.ends_with("Total 6 $350.00") and not shown.contains("Not priced")
+    expect shown.contains("Total 6 $350.00 By date or range") and not shown.contains("Not priced")
   })
 }
 

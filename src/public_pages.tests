@@ -100,6 +100,41 @@ fn expected_breakdown(fines: [Fine], days: [Int]) -> List<Text> {
   rows
 }
 
+// The table "By date or range", where a priced day is charged in the first row that has it.
+fn expected_items(fines: [Fine], entries: [Entry]) -> List<Text> {
+  if entries.size < 2 { return [] }
+  var rows = List<Text>(), total: Int? = none
+  for at, entry in entries {
+    (own, above) = (days_in([entry]), days_in(entries[..at]))
+    priced = own.filter(day => in_force(fines, day) is not none)
+    charges =
+      priced.filter(day => not above.has(day)).filter_map(day => in_force(fines, day)?.charged())
+    unpriced = note(own.size - priced.size, "not priced")
+    amount = if priced.is_empty() {
+      "not priced"
+    } else if charges.is_empty() {
+      "charged above{unpriced}"
+    } else {
+      "{dollars(charges.sum())}{unpriced}{note(priced.size - charges.size, "charged above")}"
+    }
+
+    rows.push("{at + 1}|{dates(own)}|{own.size}|{amount}")
+    if not charges.is_empty() { total = (total else 0) + charges.sum() }
+  }
+
+  is_whole = days_in(entries).all(day => in_force(fines, day) is not none)
+  rows.push(match total {
+    none => "Total|not priced"
+    some(cents) => "Total{if is_whole { "" } else { " for the priced days only" }}|{dollars(cents)}"
+  })
+
+  rows
+}
+
+fn note(count: Int, why: Str) -> Text {
+  if count == 0 { "" } else { " {count.with_noun("day", "days")} {why}" }
+}
+
 fn expected_notices(fines: [Fine], days: [Int]) -> List<Text> {
   early = days.filter(day => in_force(fines, day) is none)
   if early.is_empty() { return [] }
@@ -170,7 +205,10 @@ fn check_ordinance(id: Int, fines: [Fine], entries: [Entry], edition: Str = "") 
   expect table_rows(history) == expected_history(fines)
   expect between(history, "Days before ", " ")
     == fines.first_items(1).map(fine => copy calendar[fine.from])
-  expect table_rows(calculation else "") == expected_breakdown(fines, days)
+  (breakdown, items) = (calculation else "").cut_text("By date or range")
+  expect table_rows(breakdown) == expected_breakdown(fines, days)
+  expect (items is not none) == (entries.size >= 2)
+  expect table_rows(items else "") == expected_items(fines, entries)
   expect between(words(page), "Not priced: ", " That doesn't") == expected_notices(fines, days)
   expect page.contains("There's no total")
     == (not days.is_empty() and days.all(day => in_force(fines, day) is none))

@@ -6,6 +6,7 @@
   main { max-width: 52rem; margin: 0 auto; padding: .5rem 1.25rem 3rem; }
   h1 { font-size: 1.7rem; line-height: 1.2; overflow-wrap: anywhere; }
   h2 { margin-top: 2.25rem; font-size: 1.2rem; }
+  h3 { margin: 2rem 0 .5rem; font-size: 1.05rem; }
   a { color: #1a5296; }
   table { width: 100%; border-collapse: collapse; }
   th, td { padding: .5rem .6rem; border-bottom: 1px solid #d9d5ca; text-align: left; vertical-align: top; }
