@@ -1,10 +1,13 @@
 // The table "By date or range".
 import keys { FakeKeys }
 import sql
+import time { Date }
 import server/scenarios { Reply, anonymous }
 import ./editions { citation_in }
-import ./main { calculate, with_server, words }
+import ./helpers { date }
+import ./main { between, calculate, publish, signed_in, with_server, words }
 import ./public_pages { table_rows }
+import ./schedule_forms { correct }
 
 with scenarios
 with Keys, KeyChecks = FakeKeys.with_keys([("DATABASE_URL", "".bytes)])
@@ -53,5 +56,95 @@ test "a row's days before the first schedule are reported, and never counted as 
       "Total|not priced",
     ]
     expect words(wholly).contains("There's no total") and not wholly.contains("$0.00")
+  })
+}
+
+// ## One hearing, before and after its ordinance changes
+
+const citations = "2027-04-02\r\n2027-02-27 to 2027-03-03\r\n2027-01-10 to 2027-01-12"
+
+const first_rows: List<Text> = [
+  "1|2027-04-02|1|$75.00",
+  "2|2027-02-27 to 2027-03-03|5|$325.00",
+  "3|2027-01-10 to 2027-01-12|3|$150.00",
+  "Total|$550.00",
+]
+
+// Returns the link to cite.
+fn price_three_citations() -> Text {
+  page = calculate(citations)
+  expect items_in(page) == first_rows
+  expect table_rows(between(page.body, "Price a violation", "By date or range")[0]) == [
+    "2027-01-01|2027-01-10 to 2027-01-12, 2027-02-27 to 2027-02-28|5|$50.00|$250.00",
+    "2027-03-01|2027-03-01 to 2027-03-03, 2027-04-02|4|$75.00 capped from $100.00|$300.00",
+    "Total|9||$550.00",
+  ]
+
+  citation_in(page)
+}
+
+fn price_days_that_follow_each_other() {
+  page = calculate("2027-02-01 to 2027-02-03\r\n\r\n2027-02-04 to 2027-02-04")
+  expect items_in(page)
+    == ["1|2027-02-01 to 2027-02-03|3|$150.00", "2|2027-02-04|1|$50.00", "Total|$200.00"]
+  expect items_in(anonymous().get(citation_in(page))) == items_in(page)
+}
+
+fn price_one_range() {
+  alone = calculate("2027-02-27 to 2027-03-03")
+  expect words(alone).ends_with("Total 5 $325.00") and not alone.contains("By date or range")
+
+  bad = calculate("2027-02-27 to 2027-03-03\r\n2027-02-30")
+  expect bad.status() == 400 and not bad.contains("Total") and not bad.contains("By date or range")
+}
+
+fn lower_the_cap(kept: Str) {
+  expect correct(signed_in("admin"), 2, "2027-03-01", "100", "60").status() == 303
+  cited = anonymous().get(kept)
+  expect items_in(cited) == first_rows
+  expect words(cited).ends_with(
+    "Total $550.00 For the same days, the latest edition has a total of $490.00, with 0 days not priced."
+  )
+  expect items_in(calculate(citations)) == [
+    "1|2027-04-02|1|$60.00",
+    "2|2027-02-27 to 2027-03-03|5|$280.00",
+    "3|2027-01-10 to 2027-01-12|3|$150.00",
+    "Total|$490.00",
+  ]
+}
+
+fn publish_a_fine_of_zero() {
+  expect publish(signed_in("admin"), "2027-06-01", "0").status() == 303
+  expect items_in(calculate("2027-06-01 to 2027-06-03; 2027-05-31"))
+    == ["1|2027-06-01 to 2027-06-03|3|$0.00", "2|2027-05-31|1|$60.00", "Total|$60.00"]
+}
+
+test "each citation has its own amount, in the order typed and in the page's edition" {
+  with_server([noise], () => {
+    kept = price_three_citations()
+    price_days_that_follow_each_other()
+    price_one_range()
+    lower_the_cap(kept)
+    publish_a_fine_of_zero()
+  })
+}
+
+// ## Size
+
+const a_schedule_a_day: Sql = """
+  insert into ordinance (code, title) values ('1', 'Daily');
+  insert into entry (ordinance_id, number, effective_on, fine_cents)
+  select 1, number, date '2026-12-31' + number, 1000 from generate_series(1, 3000) number
+  """
+
+test "2,000 dates each get a row, on an ordinance with 3,000 schedules" {
+  with_server([a_schedule_a_day], () => {
+    start = date("2027-01-01").day_number()
+    dates = List.filled_by(2000, at => Date.from_day_number(start + 2 * (1999 - at)).text())
+    page = calculate(dates.join(","))
+    rows = items_in(page)
+    expect rows[..2000] == List.filled_by(2000, at => "{at + 1}|{dates[at]}|1|$10.00")
+    expect rows[1999..] == ["2000|2027-01-01|1|$10.00", "Total|$20,000.00"]
+    expect items_in(anonymous().get(citation_in(page))) == rows
   })
 }
