@@ -1,0 +1,43 @@
+#!/bin/sh
+# Runs the built server on as many dates and ranges as an address has room for, and an ordinance
+# with 3,000 schedules. Those go straight into the database, since posting them would take minutes.
+set -e
+command -v psql > /dev/null || { echo "psql isn't on the PATH" > "$SKIP_FILE"; exit 0; }
+"$PROGRAM" > server.log 2>&1 &
+server=$!
+trap 'kill $server' EXIT
+
+get() { curl --silent --show-error --fail "$@"; }
+sql() { psql --quiet --no-align --tuples-only --set ON_ERROR_STOP=1 "$DATABASE_URL" --command "$1"; }
+has() { grep -qF "$2" "$1" || { echo "$1 doesn't have $2"; tail server.log; exit 1; }; }
+item_table() { sed -n '/By date or range/,/<\/table>/p' "$1"; }
+
+# check DAYS ROWS TOTAL prices the days in an earlier edition, and follows the link to cite.
+check() {
+  get "$URL/ordinances/1?edition=3000&days=$1" > page.html
+  get "$URL$(grep -o '/ordinances/1?edition=3000&amp;days=[^"]*' page.html | sed 's/&amp;/\&/')" > cited.html
+  item_table page.html > items.html
+  [ "$(grep -c '<tr><td>' items.html)" -eq "$2" ]
+  has items.html "Total</th><td class=\"amount\">$3<"
+  item_table cited.html | cmp - items.html
+}
+
+get --retry 60 --retry-delay 1 --retry-connrefused "$URL/healthz" > /dev/null 2>&1
+
+# Each day from 2027-01-01 on has its own schedule of $10.
+sql "insert into ordinance (code, title) values ('1', 'Daily');
+  insert into entry (ordinance_id, number, effective_on, fine_cents)
+  select 1, number, date '2026-12-31' + number, 1000 from generate_series(1, 3001) number"
+
+# Prints every second day from 2027-01-01, latest first.
+dates() {
+  sql "select string_agg(to_char(date '2027-01-01' + 2 * at, 'YYYY-MM-DD'), ',' order by at desc)
+    from generate_series(0, $1 - 1) at"
+}
+
+# Prints one range many times. It has 4,000 days, and every schedule prices one of them.
+ranges() { for _ in $(seq "$1"); do printf ',2027-01-01+to+2037-12-13'; done; }
+
+check "$(dates 2900)" 2900 '$29,000.00'
+check "$(ranges 1280)" 1280 '$40,000.00'
+check "$(dates 1500)$(ranges 620)" 2120 '$40,000.00'
