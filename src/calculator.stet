@@ -19,6 +19,16 @@ pub fn render(ordinance_id: Int, edition: Edition, latest: Edition?, typed: Str)
     }
   }
 
+  // The second table has a row for each thing that was typed, and they add up to that same price.
+  claim before item_table(items, shown) {
+    any typed_days.read(given) returned spans {
+      given == typed
+        and items == itemized.items(edition.history, spans)
+        and shown == pricing.price(edition.history, spans)
+        and items.sum(item => item.cents else 0) == (shown.total_cents else 0)
+    }
+  }
+
   entered = typed_days.read(typed) catch bad {
     return (section(edition, typed, forms.alert(bad.advice())), 400)
   }

@@ -91,8 +91,21 @@ pub fn Days.during(self, window: Span) -> Days {
 
 // Returns those of these days that aren't in `gap`.
 pub fn Days.without(self, gap: Span) -> Days {
+  claim every day: Int {
+    covers(result.spans, day) == (covers(@spans, day) and not (gap.first <= day <= gap.last))
+  }
+
   var spans = List<Span>()
-  for span in @spans {
+  for at, span in @spans {
+    invariant are_apart(spans)
+    invariant if at < @spans.size {
+      every kept in spans { kept.last < @spans[at].first }
+    }
+
+    invariant every day: Int {
+      covers(spans, day) == (covers(@spans[..at], day) and not (gap.first <= day <= gap.last))
+    }
+
     if span.first < gap.first {
       spans.push(Span { first: span.first, last: min(span.last, gap.first - 1) })
     }

@@ -18,7 +18,7 @@ spec fn schedule_on(schedules: [Schedule], day: Int) -> Schedule? {
   if rival is some(other) and other.first_day() > last.first_day() { rival } else { some(last) }
 }
 
-spec fn is_too_early(schedules: [Schedule], day: Int) -> Bool {
+pub spec fn is_too_early(schedules: [Schedule], day: Int) -> Bool {
   every schedule in schedules { day < schedule.first_day() }
 }
 
@@ -36,7 +36,7 @@ pub spec fn price_on(schedules: [Schedule], day: Int) -> Int? {
 }
 
 // The sum, over the distinct days entered before `to`, of the capped fine in force on each.
-spec fn owed(schedules: [Schedule], entered: [Span], to: Int) -> Int {
+pub spec fn owed(schedules: [Schedule], entered: [Span], to: Int) -> Int {
   decreases to - days.earliest
 
   if to <= days.earliest { return 0 }
@@ -312,7 +312,7 @@ proof fn nothing_owed(schedules: [Schedule], entered: [Span], to: Int) {
 }
 
 // No total is more than the largest fine on every day.
-proof fn total_fits(schedules: [Schedule], entered: [Span], to: Int) {
+pub proof fn total_fits(schedules: [Schedule], entered: [Span], to: Int) {
   require to >= days.earliest
   decreases to - days.earliest
   claim owed(schedules, entered, to) <= 100_000_000_000 * (to - days.earliest)
