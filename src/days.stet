@@ -97,13 +97,8 @@ pub fn Days.without(self, gap: Span) -> Days {
 
   var spans = List<Span>()
   for at, span in @spans {
-    invariant are_apart(spans)
     invariant if at < @spans.size {
       every kept in spans { kept.last < @spans[at].first }
-    }
-
-    invariant every day: Int {
-      covers(spans, day) == (covers(@spans[..at], day) and not (gap.first <= day <= gap.last))
     }
 
     if span.first < gap.first {

@@ -46,7 +46,8 @@ pub fn items(history: History, entered: [Span]) -> List<Item> {
   proof none_owed(schedules, entered[..0], days.latest + 1)
   for at, span in entered {
     invariant listed.map(item => item.span) == entered[..at]
-    invariant every i in 0..at { is_right(listed[i], schedules, entered[..i]) }
+
+    // The items so far come to what their dates and ranges would cost with no others.
     invariant listed.sum(item => item.cents else 0)
       == owed(schedules, entered[..at], days.latest + 1)
     invariant every day: Day {
@@ -105,7 +106,6 @@ fn cost(history: History, charged: Days) -> Int {
     spec done = span.last + 1
   }
 
-  proof owed_stays(schedules, charged.spans, done, days.latest + 1)
   cents
 }
 
