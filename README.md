@@ -2,7 +2,7 @@
 
 An HTTP service that publishes a town's ordinance penalty schedules as pages, and keeps them in Postgres.
 
-- **Anyone** can read an ordinance's history, download it as a CSV sheet, and price a violation. The calculator takes dates and ranges, prices each day by the schedule in force that day, and breaks the total down by schedule. They can also read the record of every change, and price days in any earlier edition.
+- **Anyone** can read an ordinance's history, download it as a CSV sheet, and price a violation. The calculator takes dates and ranges, prices each day by the schedule in force that day, and breaks the total down by schedule, and by each date or range that was typed. They can also read the record of every change, and price days in any earlier edition.
 - **Clerks** sign in to add ordinances, and to publish, correct and withdraw schedules. A schedule has an effective date, a fine per day and an optional cap per day, and is in force until the next one's date.
 - **Admins** are clerks who also add and remove clerks. An admin may remove any admin who was added before them.
 
@@ -55,18 +55,32 @@ A script can skip the review. It names a schedule by the number of the entry tha
       -d 'effective_on=2027-03-01&fine=75&cap=&reason=Typed+750+for+75&step=publish'
     curl --cookie jar http://127.0.0.1:8080/ordinances/1/schedules/1/withdraw -d 'reason=Never+passed&step=publish'
 
+## An amount for each citation
+Type each citation's date or range on its own line. With two or more, a second table, "By date or range", has a row for each in the order typed, and the rows add up to the total. Under $50 a day from January and $75 from March:
+
+| No. | Date or range | Days | Amount |
+|-|-|-:|-:|
+| 1 | 2027-03-02 | 1 | $75.00 |
+| 2 | 2027-02-27 to 2027-03-03 | 5 | $250.00<br>1 day charged above |
+| 3 | 2026-12-31 | 1 | not priced |
+| | Total for the priced days only | | $325.00 |
+
+No day is charged twice, so a day that's in several rows is charged in the first. A row says how many of its days its amount leaves out, and why.
+
 ## Citing a price
 Edition N is the schedules that stood just after entry N. Every price says which edition it's from, and has a link to the same days in that edition. Copy that link into the notice or the decision, and not the address in your browser's bar, which may follow the latest edition:
 
     http://127.0.0.1:8080/ordinances/1?edition=2&days=2027-02-27+to+2027-03-03
 
-It always gives the same breakdown and total. If there's a later edition by then, the page says so, and gives that one's total too. The history's sheet takes `edition=2` in the same way, and each entry in the record links to its edition.
+It always gives the same breakdown and total, and keeps the dates and ranges apart, in the order typed. If there's a later edition by then, the page says so, and gives that one's total too. The history's sheet takes `edition=2` in the same way, and each entry in the record links to its edition.
 
 ## What's proved
 For any edition's history and any days:
 - The total is the sum, over the distinct days entered, of the fine in force on each, with that day's cap applied. A day never costs more than its fine or its cap, and no total overflows.
 - The breakdown has one line for each schedule that prices a day, and no other, oldest first. Each priced day is under the schedule in force on it, and the lines add up to the total.
 - The days reported as not priced are exactly those entered that come before the first schedule. If no day is priced there's no total, and not a total of zero.
+- "By date or range" has one row for each date or range, in the order that they were read. A row charges just its priced days that no row above it has, each at the price in force on it. If there are none it has no amount, and not an amount of zero. The days that it reports as not priced are its days before the first schedule.
+- The rows' amounts add up to the total.
 - No day has two schedules in force.
 - Adding a schedule to a history changes no total for days before its effective date.
 - A correction or a withdrawal changes the price only of days on which the old schedule was in force, or the new one is.
@@ -98,7 +112,8 @@ They're about records, histories, days and amounts as values, and about what a c
 Whichever program asks, the database also refuses to update or delete an entry, to skip a number, to replace a schedule that doesn't stand or without a reason, to let two stand on one date, to delete an ordinance or to empty either table. A history is checked to be in date order each time it's worked out.
 
 ## What's only tested
-- **From the forms to the figures.** src/public_pages.tests has a clerk review and publish generated schedules for three ordinances, through the real server and database. After each one, it compares every ordinance's history, breakdown, unpriced days and sheet with a model. That uses eight days around a leap day, and five amounts from $0 to the largest. A second model adds corrections and withdrawals. It compares each refusal, each review's runs of days and the record's sheet, and then every edition's page, sheet, link to cite and latest total.
+- **From the forms to the figures.** src/public_pages.tests has a clerk review and publish generated schedules for three ordinances, through the real server and database. After each one, it compares every ordinance's history, breakdown, rows by date or range, unpriced days and sheet with a model. That uses eight days around a leap day, and five amounts from $0 to the largest. A second model adds corrections and withdrawals. It compares each refusal, each review's runs of days and the record's sheet, and then every edition's page, sheet, link to cite and latest total.
+- **The table "By date or range":** when it's shown, its numbering and counts of days, and that the link to cite opens the same rows in the same order.
 - **The record's page and sheet:** times, reasons, and that only a signed-in clerk sees clerks' names, even a removed one's.
 - **Upgrading** a database that has schedules and no record.
 - **Reading dates and amounts,** on generated years and amounts from their whole range, and on bad entries. Reasons and editions' numbers are tested on examples.
@@ -106,6 +121,6 @@ Whichever program asks, the database also refuses to update or delete an entry, 
 - **Clerks publishing, correcting and withdrawing at the same time,** a review that's been overtaken, and a form that's sent twice.
 - **Signing in and managing clerks,** including that a refused sign-in's page doesn't tell who has an account.
 - **Which admin may remove which.** src/clerks.tests compares generated restarts, additions and removals with a model. It also tests that the newest admin stays, that a removal changes no schedule, and that someone who is removed saves nothing, even by a post that's under way. test/admins.sh starts four copies at once, each with its own admin.
-- **Size.** test/largest.sh runs the built server on the largest fine from 1600 to 9999, and on 1,000 schedules with 2,000 separate days. test/longest_record.sh runs it on 3,000 entries with the longest reasons.
+- **Size.** test/largest.sh runs the built server on the largest fine from 1600 to 9999, and on 1,000 schedules with 2,000 separate days. test/longest_record.sh runs it on 3,000 entries with the longest reasons, and test/most_rows.sh on 3,000 schedules with 2,900 dates, or with 1,280 ranges that overlap.
 
 NOTES.md has the open questions about the spec, and the smaller rules.
