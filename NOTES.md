@@ -30,7 +30,7 @@ The first three hold within every edition.
 - A new or corrected schedule's date is from 1600-01-01 to 9999-12-31. An earlier one gets 400, at the review and at publishing. An earlier schedule that's already stored is shown and prices days like any other. It can be withdrawn, but a correction has to give it a date from 1600 on.
 - A schedule may be backdated, or dated before a published one. It's in force until the next one's date, so it changes totals from its own date on.
 - The calculator's entries are separated by lines, commas or semicolons, and a range includes both ends. If one entry is bad, nothing is priced.
-- The days go in the page's address, which has room for about 2,000 separate dates. A range may be of any length.
+- The days go in the page's address, which has room for about 2,000 separate dates. A range may be of any length. The link to cite has the same room, so it can be too long if the page's own address was within a few characters of the limit, or was written by hand with over a thousand ranges that have no spaces around "to".
 - When some days aren't priced, the total says that it's for the priced days only.
 - Two or more dates or ranges get the table "By date or range", even if they're the same or none is priced. Its rows are numbered from 1 in the order typed, and are never joined. A blank line has no row, and a range of one day is shown as that date.
 - A row's days are all those in its date or range. Under its amount, it says how many of them aren't priced, and how many were already charged in a row above. A row that's left with no day to charge has "not priced" or "charged above" for its amount, and never $0.00.
