@@ -79,12 +79,12 @@ For any edition's history and any days:
 - The total is the sum, over the distinct days entered, of the fine in force on each, with that day's cap applied. A day never costs more than its fine or its cap, and no total overflows.
 - The breakdown has one line for each schedule that prices a day, and no other, oldest first. Each priced day is under the schedule in force on it, and the lines add up to the total.
 - The days reported as not priced are exactly those entered that come before the first schedule. If no day is priced there's no total, and not a total of zero.
-- "By date or range" has one row for each date or range, in the order that they were read. A row charges just its priced days that no row above it has, each at the price in force on it. If there are none it has no amount, and not an amount of zero. The days that it reports as not priced are its days before the first schedule.
+- "By date or range" has one row for each date or range. A row charges each of its priced days at that day's price, unless a row above has that day. A row with no day to charge has no amount, and not an amount of zero. The days that it reports as not priced are its days before the first schedule.
 - The rows' amounts add up to the total.
 - No day has two schedules in force.
 - Adding a schedule to a history changes no total for days before its effective date.
 - A correction or a withdrawal changes the price only of days on which the old schedule was in force, or the new one is.
-- When two histories are compared for a review, every day whose price changes is in one of the runs, no other day is, and each run has its days' prices before and after.
+- Comparing two histories, as a review does, finds every day whose price changes and no other, with its price before and after.
 - The calculator skips no entry: each one that isn't blank is read as a date or a range, or nothing is priced.
 
 For any record:
@@ -97,16 +97,22 @@ For every change that the server makes to an ordinance:
 - Only publishing, correcting and withdrawing change a record. Adding or renaming an ordinance leaves it alone.
 
 For publishing, correcting and withdrawing:
-- Each adds exactly one entry. The next edition is the last one without the old schedule and with the new one, as apply, so the totals above stand.
-- Each leaves the history that its review shows. The dates and the price in a new schedule's opening sentence are only tested.
+- Each adds exactly one entry. The next edition differs from the last only by the schedule that was published, corrected or withdrawn.
+- Each leaves the history that its review shows.
 - None adds a schedule that takes effect before 1600-01-01.
-- Once its form has been read, one is turned down just if the old schedule doesn't stand, the new one is the same, another standing schedule has its date, or the record no longer has as many entries as it had at the review.
+- A change is refused if the old schedule no longer stands, the new one is the same as the old, another standing schedule has its date, or the record has gained an entry since the review. The rules on schedules refuse nothing else, though a bad form or a lost sign-in can.
 
 For the routes:
 - Every one that saves needs a sign-in, apart from signing in itself. Those on the page of clerks need an admin.
 
 ### Where the proofs stop
-They're about records, histories, days and amounts as values, and about what a change does to one ordinance's rows once they're loaded. They don't reach the SQL, which dates and amounts a typed text stands for, or the text of a page or a sheet. So it's only tested that a page is given its own ordinance's entries and the edition that its address names, that a review compares the latest history with the new one, and that its button sends back what was reviewed. A change that's posted without a review is saved without one. The proofs are about requests that don't panic or run out of time, which a change does at about 10,000 standing schedules for one ordinance. They take it that the stored entries are numbered from 1 with no gap, and that no two standing schedules share a date. The server library is trusted to say who is signed in, and to lock, load and save the rows.
+The proofs cover working out prices and editions, and what a change does to an ordinance once it's loaded. These steps around them are only tested:
+- **Reading what's typed:** which dates and amounts a text stands for, that the rows keep the order typed, and that a form corrects or withdraws the schedule that the clerk chose.
+- **Loading:** the SQL, and that a page gets its own ordinance's entries and the edition that its address names.
+- **Showing:** the text of every page and sheet. That includes the link to cite, the latest edition's total under an earlier price, and the sentence in a review that says what a new schedule will cost and when.
+- **Reviewing:** that a review compares the latest history with the new one, and that its button sends back what was reviewed. A change that's posted without a review is saved without one.
+
+The proofs don't say that a request finishes. From about 7,000 standing schedules in one ordinance, a change can run out of time and fail. The proofs assume that the stored entries are numbered from 1 with no gap, and that no two standing schedules share a date, which the database checks. The server library is trusted to say who is signed in, and to lock, load and save the rows.
 
 ## What's checked as it runs
 Whichever program asks, the database also refuses to update or delete an entry, to skip a number, to replace a schedule that doesn't stand or without a reason, to let two stand on one date, to delete an ordinance or to empty either table. A history is checked to be in date order each time it's worked out.
