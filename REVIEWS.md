@@ -18,3 +18,31 @@ README.md or NOTES.md names each of these gaps. I tried them, and they could hur
 3. **A backdated schedule reprices days with no reason given.** With $50 from 2027-01-01, the review of $500 from 2027-02-01 says what February will cost, but not that it cost $50, as a correction's review would. A script can publish it with no review at all. Links already cited keep their price.
 4. **Changes start to fail before 10,000 standing schedules,** which is the figure in NOTES.md. Publishing got 500 in 1 try of 25 at 7,000, 1 of 20 at 8,000, and 5 of 6 at 9,000. None of 20 failed at each of 3,000, 4,000, 5,000 and 6,000, so "a few thousand" holds.
 5. **A link to cite can fail to open.** A hand-written address with 1,310 ranges like `2027-01-01to2027-01-02`, with commas between them, is priced, but its link gets 414. With 1,305 it opens. From the form, with a browser's headers, 2,000 dates on their own lines are priced, and 2,010 are refused with advice.
+
+## 2027-01-07, a second review, at e4c76fd
+**I found one bug.**
+
+### The bug: calculating the same days again keeps a price that has been corrected
+**Input.** This is cases 1 and 4 of the ticket "Show what each date or range costs", with the officer staying in one tab. The ordinance has $50 from 2027-01-01, and $100 with a cap of $75 from 2027-03-01.
+1. A visitor opens the ordinance's page, with no edition in its address. They type `2027-04-02`, `2027-02-27 to 2027-03-03` and `2027-01-10 to 2027-01-12` on three lines, and press Calculate. The total is $550.00, in edition 2.
+2. In another browser, a clerk corrects the cap to $60, which makes edition 3.
+3. The visitor clears the box, types the same three lines, and presses Calculate.
+
+**The right answer** is $490.00 in edition 3, with rows of $60.00, $280.00 and $150.00. Case 4 gives those rows for "typed again in the latest edition". And NOTES.md says that an earlier edition's page says that it isn't the latest.
+
+**What it did.** The page still showed $550.00 in edition 2, with rows of $75.00, $325.00 and $150.00, and no word of a later edition. Pressing Calculate an hour later gave the same. So an officer who reports a wrong fine, waits for the clerk and calculates again gets the wrong fine, and a link that cites it. It happens after a withdrawal too ($490.00 for $450.00), and after a new schedule ($450.00 for $600.00). Reloading the page, or adding a blank line to the days, gave the right price.
+
+**Where I saw it.** In Stet's simulated browser, against the real server and database. This machine has no real browser, though from the HTML standard I'd expect the same in one. It doesn't show over plain HTTP, which is all that the project's tests use. `open_tab` needs a package that has a page, so I used a scratch copy with the `site/` folder and `ui site/` line from `stet new DIR web`, and with no .stet file in src/ changed.
+
+### What else I tried
+I looked where the first review didn't. All of this was on the built server and Postgres, and all of it was right.
+- **Upgrading** a database that the build at b4fba5b had filled, with two admins, dates from the years 1 to 9999 and codes that look alike. Three new copies started at once while four callers were publishing on the old one. The record had just the 411 schedules that had been acknowledged. The other ordinances' sheets and totals were the same as before, the admins were in order, and a sign-in carried over. 200 links cited on the build at 686d8f0 kept their breakdowns after an upgrade and a withdrawal.
+- **A backup,** restored by pg_dump into an empty database. The records were the same, publishing worked, and the database still refused to delete an entry.
+- **The forms as they're served.** 928 random changes, each by the page's own link and fields, through Review, "Change it first", Review and Publish, with markup and line breaks in the reasons. The reviews' runs of days, the history's sheet and the stored reasons agreed with a model of my own.
+- **Accounts and settings.** A new password and a sign-out, seen from a second copy. Replacing an admin after a refused password. The settings for a proxy, the pages' cache headers, a database with another time zone and date style, and tracking parameters on a cited link.
+- **Load.** Eight callers publishing on eight ordinances while four read, and 4,000 entries under the longest title. A change that waited 30 s on a locked table got 503, saved nothing, and worked when it was sent again.
+
+### For the owner to decide
+The first review's five still stand, since no code has changed. These are smaller.
+1. **An old copy that's left running after an upgrade gives corrected fines with no warning.** It priced 2027-03-02 at $70.00 when the new copy said $5.00. README.md names this gap, and says to stop the old copies.
+2. **Two clerks can have names that look the same.** "Ann Lee" was accepted with one space, and again with two. A page shows those alike, so an admin could remove the wrong one, and the record wouldn't tell them apart. Ordinances' codes have a rule against this, and clerks' names don't.
