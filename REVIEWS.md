@@ -20,9 +20,9 @@ README.md or NOTES.md names each of these gaps. I tried them, and they could hur
 5. **A link to cite can fail to open.** A hand-written address with 1,310 ranges like `2027-01-01to2027-01-02`, with commas between them, is priced, but its link gets 414. With 1,305 it opens. From the form, with a browser's headers, 2,000 dates on their own lines are priced, and 2,010 are refused with advice.
 
 ## 2027-01-07, a second review, at e4c76fd
-**I found one bug.**
+**I found one bug, and the gate then showed a second.**
 
-### The bug: calculating the same days again keeps a price that has been corrected
+### Bug 1: calculating the same days again keeps a price that has been corrected
 **Input.** This is cases 1 and 4 of the ticket "Show what each date or range costs", with the officer staying in one tab. The ordinance has $50 from 2027-01-01, and $100 with a cap of $75 from 2027-03-01.
 1. A visitor opens the ordinance's page, with no edition in its address. They type `2027-04-02`, `2027-02-27 to 2027-03-03` and `2027-01-10 to 2027-01-12` on three lines, and press Calculate. The total is $550.00, in edition 2.
 2. In another browser, a clerk corrects the cap to $60, which makes edition 3.
@@ -33,6 +33,23 @@ README.md or NOTES.md names each of these gaps. I tried them, and they could hur
 **What it did.** The page still showed $550.00 in edition 2, with rows of $75.00, $325.00 and $150.00, and no word of a later edition. Pressing Calculate an hour later gave the same. So an officer who reports a wrong fine, waits for the clerk and calculates again gets the wrong fine, and a link that cites it. It happens after a withdrawal too ($490.00 for $450.00), and after a new schedule ($450.00 for $600.00). Reloading the page, or adding a blank line to the days, gave the right price.
 
 **Where I saw it.** In Stet's simulated browser, against the real server and database. This machine has no real browser, though from the HTML standard I'd expect the same in one. It doesn't show over plain HTTP, which is all that the project's tests use. `open_tab` needs a package that has a page, so I used a scratch copy with the `site/` folder and `ui site/` line from `stet new DIR web`, and with no .stet file in src/ changed.
+
+### Bug 2: thousands of dates on thousands of schedules sometimes get 500
+**Input.** An ordinance has a schedule of $10 for each day from 2027-01-01, in 5,001 entries. A visitor asks for `edition=5000` and 2,900 dates, which are every second day from 2027-01-01, latest first, with commas between them. It's the first check in test/most_rows.sh, but that has 3,001 entries.
+
+**The right answer** is a total of $29,000.00, every time. The dates fit in an address, NOTES.md allows a few thousand entries, and the script expects that total.
+
+**What it did.** With eight callers, 14 of 320 requests got 500, and the log said "went over its CPU limit of 250 ms". On 6,000 schedules, so did 1 of 15 with a single caller. No town is likely to have this input, but **it can turn the gate red for any commit.** The script got 500 once on the gate's machine, for a commit that changed only this file, and then passed alone.
+
+I don't have the server's log from that run, so it's my inference that this was the same failure. The script's own request didn't fail here in 5,792 tries, but it takes about half of the limit, and at worst I measured 192 ms. Slowed down by `valgrind --tool=none`, the script fails as it did in the gate, with that line in the log. So does test/longest_record.sh.
+
+| Dates | Schedules | A request's CPU time, median of 15 |
+|-:|-:|-:|
+| none | 3,000 | 5 ms |
+| 1,450 | 3,000 | 50 ms |
+| 2,900 | 10 | 53 ms |
+| 2,900 | 3,000 | 122 ms |
+| 2,900 | 5,000 | 170 ms |
 
 ### What else I tried
 I looked where the first review didn't. All of this was on the built server and Postgres, and all of it was right.
