@@ -1,7 +1,7 @@
 # Notes
 
 ## Open questions
-- **Which row pays for a day that's in two dates or ranges?** No day is charged twice, and the rows have to add up to the total, so only one can. It's the first that was typed, and the later row says how many of its days were already charged. So that row's amount is less than it would be by itself, and typing them in another order moves the amount between them. The alternative is to refuse dates and ranges that overlap, which the calculator has always accepted.
+None.
 
 ## Rules that must always hold
 The first three hold within every edition.
@@ -22,6 +22,7 @@ The first three hold within every edition.
 15. A reason can't be taken down. The form and the review both warn the clerk that it's public.
 16. The amounts in the rows of "By date or range" add up to the total that the page shows.
 17. The link to cite opens the same rows, in the same order.
+18. A day that's in two rows is paid by the first that was typed, and the later row says so.
 
 ## Other rules
 - A day costs the lower of the fine and the cap.
@@ -50,7 +51,7 @@ The first three hold within every edition.
 - Every price names its edition, and links to the same days in it. The link has the dates and ranges in the order typed, with none joined or left out. One that was cited when links joined and sorted the days gives the same breakdown and total, and its rows are the joined ranges.
 - An ordinance has a code of up to 100 characters and a title of up to 500, and each needs a character that can be seen. A clerk may correct either, and of two corrections the later wins. An ordinance may have no schedule yet.
 - A code is refused if it differs from another only in case, in the kind or number of its spaces, in characters that can't be seen, or in how an accent was typed.
-- An ordinance can have a few thousand entries, which is enough. At about 10,000 standing schedules, another change runs out of time and fails.
+- An ordinance can have a few thousand entries, which is enough. At about 7,000 standing schedules, changes start to run out of time and fail.
 - Ordinances are listed by code, with numbers in numeric order, so 8.04 comes before 8.5.
 - Hearing officers don't sign in.
 - Any clerk may change any ordinance. A sign-in lasts twelve hours, and a new password ends the clerk's other sign-ins.
