@@ -1,4 +1,4 @@
-// The table "By date or range".
+// The table "By date or range", and the button that asks for a price.
 import keys { FakeKeys }
 import sql
 import time { Date }
@@ -7,7 +7,7 @@ import ./editions { citation_in }
 import ./helpers { date }
 import ./main { between, calculate, publish, signed_in, with_server, words }
 import ./public_pages { table_rows }
-import ./schedule_forms { correct }
+import ./schedule_forms { correct, withdraw }
 
 with scenarios
 with Keys, KeyChecks = FakeKeys.with_keys([("DATABASE_URL", "".bytes)])
@@ -126,6 +126,71 @@ test "each citation has its own amount, in the order typed and in the page's edi
     price_one_range()
     lower_the_cap(kept)
     publish_a_fine_of_zero()
+  })
+}
+
+// ## Pressing Calculate
+
+// What a browser does with the form. Stet's own `open_tab` needs a package that has a web page.
+data Tab { address: Text, fragment: Text?, page: Reply }
+
+fn Tab.new(link: Str) -> Tab {
+  (address, fragment) = link.cut('#')
+  Tab { address, fragment, page: anonymous().get(address) }
+}
+
+fn Tab.press_calculate(edit self, typed: Str) {
+  form = between(@page.body, "<form ", "</form>")[0]
+  (path, fragment) = between(form, `action="`, `"`)[0].cut('#')
+  hidden = between(form, "<input type='hidden' ", ">").map(input => {
+    "{between(input, "name='", "'")[0]}={between(input, "value='", "'")[0]}&"
+  })
+
+  target = if path.is_empty() { @address.cut('?').0 } else { path }
+  address = "{target}?{hidden.join("")}days={typed.percent_encode()}"
+
+  // By the HTML standard, it only scrolls if it's sent to a fragment of the address that it's at.
+  if address != @address or fragment is none { @page = anonymous().get(address) }
+  @fragment = fragment
+  @address = address
+}
+
+fn Tab.expect_price(self, edition: Int, total: Str) {
+  expect words(@page).contains("This price is from edition {edition}.")
+  expect items_in(@page).last() == "Total|{total}"
+  expect citation_in(@page).contains("?edition={edition}&")
+}
+
+test "calculating the same days again gives the present price, or says that there's a later one" {
+  with_server([noise], () => {
+    clerk = signed_in("admin")
+    var officer = Tab("/ordinances/1"), reader = Tab("/ordinances/1?edition=2")
+    officer.press_calculate(citations)
+    officer.expect_price(2, "$550.00")
+    reader.press_calculate(citations)
+    expect not reader.page.contains("isn't the latest")
+
+    expect correct(clerk, 2, "2027-03-01", "100", "60").status() == 303
+    officer.press_calculate(citations)
+    officer.expect_price(3, "$490.00")
+    expect items_in(officer.page)[..3] == [
+      "1|2027-04-02|1|$60.00",
+      "2|2027-02-27 to 2027-03-03|5|$280.00",
+      "3|2027-01-10 to 2027-01-12|3|$150.00",
+    ]
+
+    expect withdraw(clerk, 3).status() == 303
+    officer.press_calculate(citations)
+    officer.expect_price(4, "$450.00")
+
+    expect publish(clerk, "2027-04-01", "200").status() == 303
+    officer.press_calculate(citations)
+    officer.expect_price(5, "$600.00")
+
+    reader.press_calculate(citations)
+    reader.expect_price(2, "$550.00")
+    expect words(reader.page).contains("This is edition 2, which isn't the latest.")
+    expect words(reader.page).contains("the latest edition has a total of $600.00,")
   })
 }
 
