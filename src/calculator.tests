@@ -194,6 +194,42 @@ test "calculating the same days again gives the present price, or says that ther
   })
 }
 
+table Typing | text: Str {
+  one_day    | "2027-04-02"
+  several    | "2027-04-02\r\n2026-12-31 to 2027-03-03"
+  unreadable | "soon"
+  blank      | " "
+}
+
+// The officer types something, and presses the button once or several times.
+data Turn { typing: Typing, presses: Presses }
+type Presses = Int where 1 <= it <= 4
+type Turns = List<Turn> where 1 <= it.size <= 4
+
+test "Calculate always gives what its address gives afresh, and lands on the calculator" (
+  names_an_edition: Bool,
+  opens_on: Typing?,
+  turns: Turns,
+) {
+  with_server([noise], () => {
+    clerk = signed_in("admin")
+    path = if names_an_edition { "/ordinances/1?edition=2&" } else { "/ordinances/1?" }
+    var tab = Tab("{path}{opens_on.map(typing => "days={typing.text.percent_encode()}") else ""}")
+    for at, turn in turns {
+      for press in 0..turn.presses {
+        expect publish(clerk, "2027-0{at + 1}-1{press}", "{press}").status() == 303
+        tab.press_calculate(turn.typing.text)
+        expect tab.page.body == anonymous().get(tab.address).body
+        expect tab.page.body.contains("id=\"{tab.fragment else ""}\">Price a violation<")
+
+        // Whatever else the address has, only the days and the edition decide what's shown.
+        plain = anonymous().get("{path}days={turn.typing.text.percent_encode()}")
+        expect words(tab.page) == words(plain)
+      }
+    }
+  })
+}
+
 // ## Size
 
 const a_schedule_a_day: Sql = """
