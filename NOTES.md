@@ -23,6 +23,7 @@ The first three hold within every edition.
 16. The amounts in the rows of "By date or range" add up to the total that the page shows.
 17. The link to cite opens the same rows, in the same order.
 18. A day that's in two rows is paid by the first that was typed, and the later row says so.
+19. Pressing Calculate gives what opening the same address afresh would give.
 
 ## Other rules
 - A day costs the lower of the fine and the cap.
@@ -32,6 +33,7 @@ The first three hold within every edition.
 - A schedule may be backdated, or dated before a published one. It's in force until the next one's date, so it changes totals from its own date on.
 - The calculator's entries are separated by lines, commas or semicolons, and a range includes both ends. If one entry is bad, nothing is priced.
 - The days go in the page's address, which has room for about 2,000 separate dates. A range may be of any length. The link to cite has the same room, so it can be too long if the page's own address was within a few characters of the limit, or was written by hand with over a thousand ranges that have no spaces around "to".
+- Pressing Calculate lands on the calculator. Every second press adds `again=1` to the address, which takes 8 characters of that room and changes no price. The link to cite never has it.
 - When some days aren't priced, the total says that it's for the priced days only.
 - Two or more dates or ranges get the table "By date or range", even if they're the same or none is priced. Its rows are numbered from 1 in the order typed, and are never joined. A blank line has no row, and a range of one day is shown as that date.
 - A row's days are all those in its date or range. Under its amount, it says how many of them aren't priced, and how many were already charged in a row above. A row that's left with no day to charge has "not priced" or "charged above" for its amount, and never $0.00.

@@ -10,8 +10,14 @@ import ./pricing { Line, Price }
 import ./typed_days
 
 // Returns the form with the price of what was typed, if anything was, and the page's status.
-// `latest` is none if `edition` is the latest.
-pub fn render(ordinance_id: Int, edition: Edition, latest: Edition?, typed: Str) -> (Html, u16) {
+// `latest` is none if `edition` is the latest, and `is_again` is whether the address has `again`.
+pub fn render(
+  ordinance_id: Int,
+  edition: Edition,
+  latest: Edition?,
+  typed: Str,
+  is_again: Bool,
+) -> (Html, u16) {
   // What's shown is the price of all that was typed, by this edition.
   claim before breakdown(shown) {
     any typed_days.read(given) returned spans {
@@ -29,11 +35,10 @@ pub fn render(ordinance_id: Int, edition: Edition, latest: Edition?, typed: Str)
     }
   }
 
-  entered = typed_days.read(typed) catch bad {
-    return (section(edition, typed, forms.alert(bad.advice())), 400)
-  }
+  form = days_form(edition, typed, is_again)
+  entered = typed_days.read(typed) catch bad { return ("{form}{forms.alert(bad.advice())}", 400) }
 
-  if entered.is_empty() { return (section(edition, typed, ""), 200) }
+  if entered.is_empty() { return (form, 200) }
   price = pricing.price(edition.history, entered)
   by_item: Html = if entered.size < 2 {
     ""
@@ -48,7 +53,7 @@ pub fn render(ordinance_id: Int, edition: Edition, latest: Edition?, typed: Str)
     whose price never changes.</p>
     {unpriced_notice(price)}{breakdown(price)}{by_item}{comparison}
     """
-  (section(edition, typed, outcome), 200)
+  ("{form}{outcome}", 200)
 }
 
 // Dates, commas and plus signs need no escaping. Left as they are, the days take no more room in
@@ -72,23 +77,30 @@ fn latest_total(latest: Edition, entered: [Span]) -> Html {
     """
 }
 
-fn section(edition: Edition, typed: Str, outcome: Html) -> Html {
+fn days_form(edition: Edition, typed: Str, is_again: Bool) -> Html {
   edition_field: Html = if edition.is_named {
     "<input type='hidden' name='edition' value='{edition.number}'>"
   } else {
     ""
   }
 
+  // A browser that's sent to a fragment of the address that it's at only scrolls, and keeps the old
+  // price. So on a page that has days, the form sends `again` just if the page's address lacks it.
+  again_field: Html = if typed.is_empty() or is_again {
+    ""
+  } else {
+    "<input type='hidden' name='again' value='1'>"
+  }
+
   """
     <h2 id="calculator">Price a violation</h2>
-    <form action="#calculator">{edition_field}
+    <form action="#calculator">{edition_field}{again_field}
     <label>Days on which it occurred
     <span class="hint"><br>One on each line, as 2027-03-01 or 2027-03-01 to 2027-03-14.
     A day counts once, however often it's entered.</span>
     <textarea name="days" rows="5" required>{typed}</textarea></label>
     <button>Calculate</button>
     </form>
-    {outcome}
     """
 }
 

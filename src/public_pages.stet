@@ -36,7 +36,7 @@ fn ordinance_row(ordinance: Ordinance) -> Html {
   "<tr><td>{ordinance.code}</td><td><a href='/ordinances/{ordinance.id}'>{ordinance.title}</a></td></tr>"
 }
 
-data PageQuery { days: Text = "", edition: Text? = none }
+data PageQuery { days: Text = "", edition: Text? = none, again: Text? = none }
 
 // A citation that's cut off after "edition=" mustn't get the latest edition's price.
 PageQuery is http.Query { null_is_none = false }
@@ -68,7 +68,8 @@ fn show_ordinance(visitor: IfSignedIn<Text>, edit tx: Tx, id: Int, query: PageQu
     "/ordinances/{id}/history.csv"
   }
 
-  (calculation, status) = calculator.render(id, edition, latest, query.days)
+  (calculation, status) =
+    calculator.render(id, edition, latest, query.days, is_again: query.again is not none)
   content: Html = """
     {top}
     <h2>Schedules <span class="hint">in edition {edition.number}</span></h2>
