@@ -1,10 +1,14 @@
-// Compares which codes a clerk may save with a model of what a reader sees.
+// Which codes a clerk may save, and what a renaming does.
 import keys { FakeKeys }
-import server/scenarios
-import ./main { signed_in, with_server }
+import sql
+import server/scenarios { Reply, TestClient, anonymous, kill, start }
+import ./main { add_clerk, removal_path, signed_in, with_server, words }
+import ./public_pages { table_rows }
 
 with scenarios
 with Keys, KeyChecks = FakeKeys.with_keys([("DATABASE_URL", "".bytes)])
+
+// ## Codes
 
 // `seen` is what a reader makes of each piece, whatever its case.
 table Piece      | typed: Str | seen: Str {
@@ -45,5 +49,66 @@ test "a code is saved if it can be seen, and told from every other" (codes: Code
       expect clerk.post(path, "code={typed.percent_encode()}&title=T", :form).status() == expected
       taken.push(seen)
     }
+  })
+}
+
+// ## Renaming
+
+// Edition 2 has $50 from January, and $100 with a cap of $75 from March. Three entries follow it.
+const noize: Sql = """
+  insert into ordinance (code, title) values ('8.04', 'Noize'), ('9', 'Weeds');
+  insert into entry (ordinance_id, number, replaces, effective_on, fine_cents, cap_cents, reason) values
+    (1, 1, null, '2027-01-01', 5000, null, null),
+    (1, 2, null, '2027-03-01', 10000, 7500, null),
+    (1, 3, 2, '2027-03-01', 10000, 6000, 'A lower cap'),
+    (1, 4, 3, null, null, null, 'Never passed'),
+    (1, 5, null, '2027-04-01', 20000, null, null)
+  """
+
+const cited =
+  "/ordinances/1?edition=2&days=2027-04-02,2027-02-27+to+2027-03-03,2027-01-10+to+2027-01-12"
+
+fn fields(code: Str, title: Str) -> Text {
+  "code={code.percent_encode()}&title={title.percent_encode()}"
+}
+
+fn rename_by_script(clerk: TestClient, code: Str, title: Str, id: Int = 1) -> Reply {
+  clerk.post("/ordinances/{id}", fields(code, title), :form)
+}
+
+fn renaming_rows(reader: TestClient, id: Int = 1) -> List<Text> {
+  table_rows(reader.get("/ordinances/{id}/record").body.cut_text("<h2>Renamings</h2>").1 else "")
+}
+
+// The same rows, without their times.
+fn renamings(reader: TestClient, id: Int = 1) -> List<Text> {
+  renaming_rows(reader, id).map(row => copy (row.cut('|').1 else ""))
+}
+
+test "the record lists each renaming, and only a signed-in clerk sees who made it" {
+  with_server([noize], () => {
+    (ann, bob, admin) = (add_clerk("ann"), add_clerk("bob"), signed_in("admin"))
+    expect rename_by_script(ann, "8.04", "Noise").status() == 303
+    expect rename_by_script(bob, "8.05", "Noise").status() == 303
+    expect rename_by_script(ann, "6.12", "<b>Dogs</b>").status() == 303
+    expect admin.post(removal_path("ann"), "", :form).status() == 303
+    kill()
+    start([])
+
+    expect renamings(admin) == [
+      "8.05 Noise|6.12 &lt;b&gt;Dogs&lt;/b&gt;|ann",
+      "8.04 Noise|8.05 Noise|bob",
+      "8.04 Noize|8.04 Noise|ann",
+    ]
+
+    expect renamings(anonymous()) == renamings(admin).map(row => copy row.cut_last('|').0)
+    for visitor in [anonymous(), ann] {
+      page = visitor.get("/ordinances/1/record")
+      expect not page.contains("ann") and not page.contains("bob")
+    }
+
+    page = anonymous().get(cited)
+    expect page.body.contains("<h1>6.12 &lt;b&gt;Dogs&lt;/b&gt;</h1>")
+    expect words(page).contains("Total 9 $550.00")
   })
 }
