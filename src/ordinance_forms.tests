@@ -112,3 +112,81 @@ test "the record lists each renaming, and only a signed-in clerk sees who made i
     expect words(page).contains("Total 9 $550.00")
   })
 }
+
+// ## A model of renaming
+
+// There are few names, so that one is often taken, saved again or brought back.
+data Name { code: NameCode, title: NameTitle }
+type NameCode = a | b | c
+type NameTitle = noise | dogs
+
+fn Name.text(self) -> Text { "{@code} {@title}" }
+
+type Who = ann | bob
+type Place = Int where 0 <= it <= 1  // which of the two ordinances
+
+type Step = post(by: Who, place: Place, name: Name)
+type Steps = List<Step> where 1 <= it.size <= 16
+
+// An ordinance's name, and the rows that its record should have, newest first.
+data Named { name: Name, rows: List<Text> = [] }
+
+data Town { clerks: List<TestClient>, ordinances: List<Named> }
+
+// Returns the status that saving this name should get.
+fn Town.save(edit self, by: Who, place: Place, name: Name) -> Int {
+  was = @ordinances[place].name
+  if name == was { return 303 }
+  if name.code == @ordinances[1 - place].name.code { return 409 }
+  @ordinances[place].rows.insert(0, "{was.text()}|{name.text()}|{by}")
+  @ordinances[place].name = name
+  303
+}
+
+fn Town.take_step(edit self, step: Step) {
+  match step {
+    :post(by, place, name) => {
+      reply = rename_by_script(@clerks[Int(by)], name.code.name, name.title.name, place + 1)
+      expect reply.status() == @save(by, place, name)
+    }
+  }
+}
+
+// Every edition's tables and the record's sheet, without the ordinance's name.
+fn figures() -> List<Text> {
+  tables = List.filled_by(7, edition => {
+    table_rows(anonymous().get(cited.replace("edition=2", "edition={edition}")).body).join("\n")
+  })
+
+  sheet = anonymous().get("/ordinances/1/record.csv")
+  tables + sheet.body.lines().map(line => copy (line.cut(',').1 else ""))
+}
+
+fn compare_with_model(steps: [Step]) {
+  with_server([noize], () => {
+    var town = Town {
+      clerks: Who.all.map(who => add_clerk(who.name)),
+      ordinances: [
+        Named { name: Name { code: :a, title: :noise }, rows: ["8.04 Noize|a noise|ann"] },
+        Named { name: Name { code: :b, title: :dogs }, rows: ["9 Weeds|b dogs|bob"] },
+      ],
+    }
+
+    before = figures()
+    expect rename_by_script(town.clerks[0], "a", "noise", 1).status() == 303
+    expect rename_by_script(town.clerks[1], "b", "dogs", 2).status() == 303
+    for step in steps {
+      town.take_step(step)
+      for place, named in town.ordinances {
+        expect anonymous().get("/ordinances/{place + 1}").contains("<h1>{named.name.text()}</h1>")
+        expect renamings(town.clerks[0], place + 1) == named.rows
+      }
+    }
+
+    expect figures() == before
+  })
+}
+
+test "no renaming is lost or edited, and none changes a price or an edition" (steps: Steps) {
+  compare_with_model(steps)
+}
