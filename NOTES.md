@@ -24,6 +24,7 @@ The first three hold within every edition.
 17. The link to cite opens the same rows, in the same order.
 18. A day that's in two rows is paid by the first that was typed, and the later row says so.
 19. Pressing Calculate gives what opening the same address afresh would give.
+20. No renaming is lost or edited, and none changes a price or an edition.
 
 ## Other rules
 - A day costs the lower of the fine and the cap.
@@ -43,9 +44,10 @@ The first three hold within every edition.
 - A withdrawal leaves its days to the schedule before it, or not priced if there's none, and frees its date.
 - Correcting or withdrawing a schedule that no longer stands gets 409, whatever the form holds, and even if one just like it has been published since.
 - A correction or a withdrawal needs a reason of up to 500 characters, with one that can be seen, or gets 400. It may have several lines. A line break counts as one character, spaces at its ends are dropped, and a NUL gets 400.
-- Each publishing, correction and withdrawal is an entry, numbered from 1 for each ordinance. Renaming isn't one, so every edition shows the ordinance's present name.
+- Each publishing, correction and withdrawal is an entry, numbered from 1 for each ordinance. Renaming isn't one. It makes no edition, adds no row to a sheet and overtakes no review, and every edition shows the ordinance's present name.
+- The record's page lists the renamings under the entries, newest first, each with its time and the old and new code and title. Those from before the list was kept aren't known. Saving the name that an ordinance already has succeeds, and changes nothing.
 - The record is newest first on its page, and oldest first in its sheet. Times are in UTC, to the second, by the database's clock.
-- Signed-in clerks see who made each entry, even if that clerk has been removed.
+- Signed-in clerks see who made each entry and each renaming, even if that clerk has been removed.
 - Schedules from before there was a record are its first entries, in the order that they were published, with time and clerk "not recorded".
 - Edition N is the schedules that stood just after entry N, and edition 0 has none. An edition that doesn't exist yet gets 404, however large its number. Anything but digits gets 400.
 - If a page's address names an edition, its calculator and its download stay in that edition, even if it's the latest.

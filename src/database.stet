@@ -135,5 +135,36 @@ pub Migrations is db.Schema {
         """,
       message: "Another schedule already takes effect on that date.",
     ),
+
+    // Renamings are numbered apart from the entries, so they make no edition.
+    db.step(
+      "create_renaming",
+      """
+        create table renaming (
+          ordinance_id bigint not null references ordinance,
+          number bigint not null check (number >= 1),
+          made_at timestamptz not null,
+          clerk_name text not null,
+          old_code text not null,
+          old_title text not null,
+          new_code text not null,
+          new_title text not null,
+          primary key (ordinance_id, number))
+        """,
+    ),
+    db_rules.on_update("renaming_is_never_edited", "renaming", "false"),
+    db_rules.on_delete("renaming_is_never_removed", "renaming", "false"),
+
+    // So an older build that's still running can't rename without a trace.
+    db_rules.on_update(
+      "renaming_is_recorded",
+      "ordinance",
+      """
+        (new.code, new.title) = (old.code, old.title)
+        or ((old.code, old.title, new.code, new.title) = (
+          select old_code, old_title, new_code, new_title from renaming
+          where ordinance_id = new.id order by number desc limit 1)) is true
+        """,
+    ),
   ]
 }

@@ -25,7 +25,7 @@ import ./schedule_forms
 claim never uses Db.write except [ordinances.update]
 
 // So the schedules change only by `publish`, which is proved to add one entry to the record.
-claim never uses ordinances.update except [ordinances.save_heading, ordinances.publish]
+claim never uses ordinances.update except [ordinances.add, ordinances.rename, ordinances.publish]
 
 fn add_routes(edit router: http.Router<Text>) {
   // A visitor can sign in, and do nothing else that saves. So nobody can sign themselves up.

@@ -1,9 +1,16 @@
 // Which codes a clerk may save, and what a renaming does.
+import error
 import keys { FakeKeys }
 import sql
+import server/db { Db, Schema }
 import server/scenarios { Reply, TestClient, anonymous, kill, start }
-import ./main { add_clerk, removal_path, signed_in, with_server, words }
+import server/test_db
+import ./database
+import ./main {
+  add_clerk, ask_for_review, press_publish, removal_path, signed_in, with_server, words,
+}
 import ./public_pages { table_rows }
+import ./record_pages { wait_until }
 
 with scenarios
 with Keys, KeyChecks = FakeKeys.with_keys([("DATABASE_URL", "".bytes)])
@@ -110,6 +117,53 @@ test "the record lists each renaming, and only a signed-in clerk sees who made i
     page = anonymous().get(cited)
     expect page.body.contains("<h1>6.12 &lt;b&gt;Dogs&lt;/b&gt;</h1>")
     expect words(page).contains("Total 9 $550.00")
+  })
+}
+
+test "a renaming has its time and overtakes no review, on a database from before there were any" {
+  with_server([noize], migrated: database.Migrations.steps[..18], () => {
+    clerk = signed_in("admin")
+    expect not clerk.get("/ordinances/1/record").contains("Renamings")
+    review = ask_for_review(clerk, "2028-01-01", "1")
+    wait_until("2027-03-01T09:05:09.600Z")
+    expect rename_by_script(clerk, "8.04", "Noise").status() == 303
+    expect renaming_rows(anonymous()) == ["2027-03-01 09:05:09|8.04 Noize|8.04 Noise"]
+    expect press_publish(clerk, review).status() == 303
+  })
+}
+
+test "saving the name that it has succeeds, even if an older build let in a code that looks alike" {
+  alike: Sql = "insert into ordinance (code, title) values ('A 1', 'Noise'), ('A  1', 'Weeds')"
+  with_server([alike], () => {
+    clerk = signed_in("admin")
+    expect rename_by_script(clerk, "A 1", "Noise").status() == 303 and renamings(clerk).is_empty()
+  })
+}
+
+test "the database refuses to edit or remove a renaming, or to rename without one" {
+  with_server([noize], () => {
+    expect rename_by_script(signed_in("admin"), "8.04", "Noise").status() == 303
+    with db.Pool = db.new_pool(), Db = test_db.of_scene() {
+      expect db.execute("update renaming set old_title = 'Din'") fails error.Error {
+        status: 500,
+        ..,
+      }
+
+      expect db.execute("delete from renaming") fails error.Error { status: 500, .. }
+      expect db.execute("truncate renaming") fails error.Error { status: 500, .. }
+      expect db.execute("update ordinance set title = 'Noize' where id = 1") fails error.Error {
+        status: 500,
+        ..,
+      }
+
+      expect db.execute("update ordinance set code = '10' where id = 2") fails error.Error {
+        status: 500,
+        ..,
+      }
+    }
+
+    expect renamings(anonymous()) == ["8.04 Noize|8.04 Noise"]
+    expect words(anonymous().get("/")).ends_with("8.04 Noise 9 Weeds")
   })
 }
 

@@ -24,6 +24,9 @@ Ordinances is tables.Shared { name = "ordinance" }
 type Entries {}
 Entries is tables.Shared { name = "entry" }
 
+type Renamings {}
+Renamings is tables.Shared { name = "renaming" }
+
 // They're in the order of the town's code, where 9.2 comes before 9.10. Of 9.2 and 9.02, the one
 // that was added first comes first.
 pub fn list() -> List<Ordinance> {
@@ -76,7 +79,8 @@ fn ChangeRow.change(self) -> Change {
   }
 }
 
-// Who made an entry, and when. Neither was recorded for a schedule from before there was a record.
+// Who made an entry or a renaming, and when. Neither was recorded for a schedule from before there
+// was a record.
 pub data Stamp is Row { made_at: Moment?, clerk_name: Text? }
 
 data EntryRow is Row { change: ChangeRow, stamp: Stamp, reason: Text? }
@@ -116,17 +120,39 @@ pub fn entries_of(edit tx: Tx, ordinance: Ordinance) -> List<Entry> {
   })
 }
 
+// A change of an ordinance's code or title. It isn't an entry, and makes no edition.
+pub data Renaming is Row {
+  old_code: Text,
+  old_title: Text,
+  new_code: Text,
+  new_title: Text,
+  stamp: Stamp,
+}
+
+// They're oldest first.
+pub fn renamings_of(edit tx: Tx, ordinance: Ordinance) -> List<Renaming> {
+  tx.all<Renaming>(
+    "select * from {Renamings.rows()} where ordinance_id = {ordinance.id} order by number"
+  )
+}
+
 // ## Changes
 
 // What a clerk calls an ordinance.
 pub data Heading is Row { code: Text, title: Text }
 
-// An ordinance and its entries by their numbers, which are changed together under one lock.
-data Group { heading: Heading? = none, entries: Map<Int, EntryRow> = Map() }
+// An ordinance, with its entries and renamings by their numbers. They're changed together under one
+// lock.
+data Group {
+  heading: Heading? = none,
+  entries: Map<Int, EntryRow> = Map(),
+  renamings: Map<Int, Renaming> = Map(),
+}
 
 fn Group.tables(edit self, edit group: db_group.Tables) {
   group.row("ordinance (id)", edit @heading)
   group.rows("entry (ordinance_id, number)", edit @entries)
+  group.rows("renaming (ordinance_id, number)", edit @renamings)
 }
 
 // This is the record that `record_of` loads.
@@ -173,8 +199,28 @@ pub fn update(edit tx: Tx, _: Clerk, id: Int, change: pure fn(edit Group) fails 
     // An ordinance is never removed.
     claim if succeeds and (old group).heading is not none { group.heading is not none }
 
+    // A renaming is never edited or removed.
+    claim every number: Int {
+      if succeeds and (old group).renamings.get(number) is some(renaming) {
+        group.renamings.get(number) == some(renaming)
+      }
+    }
+
+    // A change of name adds one renaming, which has both names, and nothing else adds any.
+    claim if succeeds {
+      spec count = (old group).renamings.size
+      if (old group).heading is some(was) and group.heading is some(now) and was != now {
+        group.renamings.size == count + 1
+          and group.renamings.get(count + 1) is some(added)
+          and (added.old_code, added.old_title) == (was.code, was.title)
+          and (added.new_code, added.new_title) == (now.code, now.title)
+      } else {
+        group.renamings.size == count
+      }
+    }
+
     // A new table won't compile until it's listed here. Decide what its rules are then.
-    Group { heading: _, entries: _ } = group
+    Group { heading: _, entries: _, renamings: _ } = group
     change(edit group)
   })
 }
@@ -182,19 +228,36 @@ pub fn update(edit tx: Tx, _: Clerk, id: Int, change: pure fn(edit Group) fails 
 // Returns the new ordinance's id.
 pub fn add(edit tx: Tx, clerk: Clerk, heading: Heading) -> Int {
   id = db_group.next_id(edit tx, "ordinance (id)")
-  save_heading(edit tx, clerk, id, heading)
-  id
-}
-
-pub fn rename(edit tx: Tx, clerk: Clerk, ordinance: Ordinance, heading: Heading) {
-  save_heading(edit tx, clerk, ordinance.id, heading)
-}
-
-fn save_heading(edit tx: Tx, clerk: Clerk, id: Int, heading: Heading) {
-  check_code_is_free(edit tx, id, heading.code)
+  if is_code_taken(edit tx, id, heading.code) { fail code_taken() }
   update(edit tx, clerk, id, group => {
     // Naming an ordinance changes no price.
     claim identical(group.entries, (old group).entries)
+
+    if group.heading is not none { panic("no ordinance has a new id") }
+    group.heading = heading
+  })
+
+  id
+}
+
+// Saving the name that it already has changes nothing.
+pub fn rename(edit tx: Tx, clerk: Clerk, ordinance: Ordinance, heading: Heading) {
+  is_taken = is_code_taken(edit tx, ordinance.id, heading.code)
+  stamp = stamp_for(edit tx, clerk)
+  update(edit tx, clerk, ordinance.id, group => {
+    // Renaming an ordinance changes no price.
+    claim identical(group.entries, (old group).entries)
+
+    was = group.heading else panic("an ordinance is never removed")
+    if was == heading { return }
+    if is_taken { fail code_taken() }
+    maps.insert(edit group.renamings, group.renamings.size + 1, Renaming {
+      old_code: was.code,
+      old_title: was.title,
+      new_code: heading.code,
+      new_title: heading.title,
+      stamp,
+    })
 
     group.heading = heading
   })
@@ -202,13 +265,13 @@ fn save_heading(edit tx: Tx, clerk: Clerk, id: Int, heading: Heading) {
 
 // The unique index knows less than `names.key` does. It's this read of every code that keeps two
 // clerks from taking one at once, since transactions are serializable.
-fn check_code_is_free(edit tx: Tx, id: Int, code: Str) {
+fn is_code_taken(edit tx: Tx, id: Int, code: Str) -> Bool {
   key = names.key(code)
   others = tx.all<Text>("select code from {Ordinances.rows()} where id <> {id}")
-  if others.any(other => names.key(other) == key) {
-    fail error.conflict("Another ordinance has that code.")
-  }
+  others.any(other => names.key(other) == key)
 }
+
+fn code_taken() -> error.Error { error.conflict("Another ordinance has that code.") }
 
 // What a clerk asks for. A change that replaces a schedule has a reason, and no other does.
 pub data Proposal { change: Change, reason: Text? }

@@ -10,7 +10,7 @@ import ./public_pages { table_rows }
 with scenarios
 with Keys, KeyChecks = FakeKeys.with_keys([("DATABASE_URL", "".bytes)])
 
-fn wait_until(moment: Str) {
+pub fn wait_until(moment: Str) {
   wait((time.parse(moment) else panic("a test names a real time")) - Clock.now())
 }
 

@@ -18,6 +18,7 @@
   .wide { overflow-x: auto; }
   .amount { text-align: right; white-space: nowrap; font-variant-numeric: tabular-nums; }
   .reason { min-width: 10rem; white-space: pre-line; overflow-wrap: anywhere; }
+  .name { min-width: 10rem; overflow-wrap: anywhere; }
   .hint { color: #545c69; font-size: .9rem; font-weight: 400; }
   label { display: block; margin: 1rem 0; font-weight: 600; }
   input, textarea { display: block; box-sizing: border-box; width: 100%; max-width: 26rem; margin-top: .25rem; padding: .45rem; border: 1px solid #7c8494; border-radius: 4px; font: inherit; font-weight: 400; }
