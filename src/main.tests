@@ -302,15 +302,19 @@ test "a review says when the new fine ends, if a later schedule is already publi
   })
 }
 
-// Sends a review's hidden fields, as a browser does when Publish is pressed.
-pub fn press_publish(clerk: TestClient, review: Reply) -> Reply {
-  action = between(review.body, `<form method="post" action="`, `"`)[0]
-  fields = between(review.body, `<input type="hidden" `, ">").map(input => {
+// Sends a page's form as a browser does, with its hidden fields and then `rest`.
+pub fn submit_form(clerk: TestClient, page: Reply, rest: Str) -> Reply {
+  action = between(page.body, `<form method="post" action="`, `"`)[0]
+  fields = between(page.body, `<input type="hidden" `, ">").map(input => {
     (name, value) = (between(input, `name="`, `"`)[0], between(input, `value="`, `"`)[0])
-    "{name}={html_text.unescape_attribute(value).percent_encode()}"
+    "{name}={html_text.unescape_attribute(value).percent_encode()}&"
   })
 
-  clerk.post(action, "{fields.join("&")}&step=publish", :form)
+  clerk.post(action, "{fields.join("")}{rest}", :form)
+}
+
+pub fn press_publish(clerk: TestClient, review: Reply) -> Reply {
+  submit_form(clerk, review, "step=publish")
 }
 
 // Returns each part of `text` that follows a `start`, up to the next `end`.

@@ -7,7 +7,8 @@ import server/scenarios { Reply, TestClient, anonymous, kill, start }
 import server/test_db
 import ./database
 import ./main {
-  add_clerk, ask_for_review, press_publish, removal_path, signed_in, with_server, words,
+  add_clerk, ask_for_review, press_publish, removal_path, signed_in, submit_form, with_server,
+  words,
 }
 import ./public_pages { table_rows }
 import ./record_pages { wait_until }
@@ -83,6 +84,17 @@ fn rename_by_script(clerk: TestClient, code: Str, title: Str, id: Int = 1) -> Re
   clerk.post("/ordinances/{id}", fields(code, title), :form)
 }
 
+fn open_form(clerk: TestClient, id: Int = 1) -> Reply { clerk.get("/ordinances/{id}/edit") }
+
+fn save_form(clerk: TestClient, form: Reply, code: Str, title: Str) -> Reply {
+  submit_form(clerk, form, fields(code, title))
+}
+
+fn has_typed(form: Reply, code: Str, title: Str) -> Bool {
+  form.body.contains("name=\"code\" value=\"{code}\"")
+    and form.body.contains("name=\"title\" value=\"{title}\"")
+}
+
 fn renaming_rows(reader: TestClient, id: Int = 1) -> List<Text> {
   table_rows(reader.get("/ordinances/{id}/record").body.cut_text("<h2>Renamings</h2>").1 else "")
 }
@@ -90,6 +102,23 @@ fn renaming_rows(reader: TestClient, id: Int = 1) -> List<Text> {
 // The same rows, without their times.
 fn renamings(reader: TestClient, id: Int = 1) -> List<Text> {
   renaming_rows(reader, id).map(row => copy (row.cut('|').1 else ""))
+}
+
+test "a form that another renaming has overtaken saves nothing, and works when it's saved again" {
+  with_server([noize], () => {
+    (ann, bob) = (add_clerk("ann"), add_clerk("bob"))
+    (hers, his) = (open_form(ann), open_form(bob))
+    for _ in 0..2 { expect save_form(ann, hers, "8.04", "Noise").status() == 303 }
+
+    again = save_form(bob, his, "8.05", "Noize")
+    expect again.status() == 409 and has_typed(again, "8.05", "Noize")
+    expect words(again).contains("The name is now “8.04 Noise”.")
+    expect save_form(bob, again, "8.05", "Noise").status() == 303
+
+    expect renamings(anonymous()) == ["8.04 Noise|8.05 Noise", "8.04 Noize|8.04 Noise"]
+    expect words(anonymous().get("/ordinances/1")).contains("8.05 Noise Schedules in edition 5")
+    expect anonymous().get("/ordinances/1/record.csv").body.lines()[1..].size == 5
+  })
 }
 
 test "the record lists each renaming, and only a signed-in clerk sees who made it" {
