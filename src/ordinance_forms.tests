@@ -2,6 +2,7 @@
 import error
 import keys { FakeKeys }
 import sql
+import tasks
 import server/db { Db, Schema }
 import server/scenarios { Reply, TestClient, anonymous, kill, start }
 import server/test_db
@@ -208,29 +209,60 @@ fn Name.text(self) -> Text { "{@code} {@title}" }
 type Who = ann | bob
 type Place = Int where 0 <= it <= 1  // which of the two ordinances
 
-type Step = post(by: Who, place: Place, name: Name)
-type Steps = List<Step> where 1 <= it.size <= 16
+type Action = open | save(Name) | save_blank | post_by_script(Name)
+data Step { by: Who, place: Place, action: Action }
+type Steps = List<Step> where 12 <= it.size <= 30  // A few steps seldom overtake a form.
 
-// An ordinance's name, and the rows that its record should have, newest first.
-data Named { name: Name, rows: List<Text> = [] }
+// The form that a clerk has open. It's stale if it doesn't show or mention the latest renaming.
+data Form { page: Reply, is_stale: Bool = false }
 
-data Town { clerks: List<TestClient>, ordinances: List<Named> }
+// An ordinance's name, the rows that its record should have, and each clerk's form for it.
+data Named { name: Name, rows: List<Text>, forms: List<Form> }
+
+data Town { clerks: List<TestClient>, ordinances: List<Named> = [] }
+
+// Gives the next ordinance a name that the steps can use, and has each clerk open its form.
+fn Town.begin_with(edit self, was: Str, name: Name) {
+  id = @ordinances.size + 1
+  expect rename_by_script(@clerks[0], name.code.name, name.title.name, id).status() == 303
+  forms = @clerks.map(clerk => Form { page: open_form(clerk, id) })
+  @ordinances.push(Named { name, rows: ["{was}|{name.text()}|ann"], forms })
+}
 
 // Returns the status that saving this name should get.
-fn Town.save(edit self, by: Who, place: Place, name: Name) -> Int {
-  was = @ordinances[place].name
-  if name == was { return 303 }
-  if name.code == @ordinances[1 - place].name.code { return 409 }
-  @ordinances[place].rows.insert(0, "{was.text()}|{name.text()}|{by}")
-  @ordinances[place].name = name
+fn Town.save(edit self, by: Who, place: Place, name: Name, is_stale: Bool) -> Int {
+  is_taken = name.code == @ordinances[1 - place].name.code
+  edit named = @ordinances[place]
+  if name == named.name { return 303 }
+  if is_stale or is_taken { return 409 }
+  named.rows.insert(0, "{named.name.text()}|{name.text()}|{by}")
+  named.name = name
+  for edit form in named.forms { form.is_stale = true }
   303
 }
 
+// A clerk whose form is refused goes on from the refusal. After a save they go back to the form.
 fn Town.take_step(edit self, step: Step) {
-  match step {
-    :post(by, place, name) => {
-      reply = rename_by_script(@clerks[Int(by)], name.code.name, name.title.name, place + 1)
-      expect reply.status() == @save(by, place, name)
+  Step { by, place, action } = step
+  (clerk, form) = (@clerks[Int(by)], @ordinances[place].forms[Int(by)])
+  match action {
+    :open => @ordinances[place].forms[Int(by)] = Form { page: open_form(clerk, place + 1) }
+    :save(name) => {
+      page = save_form(clerk, form.page, name.code.name, name.title.name)
+      expect page.status() == @save(by, place, name, form.is_stale)
+      if page.status() == 303 { return }
+      expect has_typed(page, name.code.name, name.title.name)
+      expect words(page).contains("is now “{@ordinances[place].name.text()}”") == form.is_stale
+      @ordinances[place].forms[Int(by)] = Form { page }
+    }
+    :save_blank => {
+      page = save_form(clerk, form.page, "", "")
+      expect page.status() == 400
+      @ordinances[place].forms[Int(by)].page = page
+    }
+    :post_by_script(name) => {
+      reply = rename_by_script(clerk, name.code.name, name.title.name, place + 1)
+      expect reply.status() == @save(by, place, name, is_stale: false)
     }
   }
 }
@@ -247,17 +279,10 @@ fn figures() -> List<Text> {
 
 fn compare_with_model(steps: [Step]) {
   with_server([noize], () => {
-    var town = Town {
-      clerks: Who.all.map(who => add_clerk(who.name)),
-      ordinances: [
-        Named { name: Name { code: :a, title: :noise }, rows: ["8.04 Noize|a noise|ann"] },
-        Named { name: Name { code: :b, title: :dogs }, rows: ["9 Weeds|b dogs|bob"] },
-      ],
-    }
-
     before = figures()
-    expect rename_by_script(town.clerks[0], "a", "noise", 1).status() == 303
-    expect rename_by_script(town.clerks[1], "b", "dogs", 2).status() == 303
+    var town = Town { clerks: Who.all.map(who => add_clerk(who.name)) }
+    town.begin_with("8.04 Noize", Name { code: :a, title: :noise })
+    town.begin_with("9 Weeds", Name { code: :b, title: :dogs })
     for step in steps {
       town.take_step(step)
       for place, named in town.ordinances {
@@ -272,4 +297,45 @@ fn compare_with_model(steps: [Step]) {
 
 test "no renaming is lost or edited, and none changes a price or an edition" (steps: Steps) {
   compare_with_model(steps)
+}
+
+test "a form stays overtaken after a bad entry, and after the old name is brought back" {
+  (first, second) = (Name { code: :a, title: :noise }, Name { code: :a, title: :dogs })
+  compare_with_model([
+    Step { by: :ann, place: 0, action: :save(second) },
+    Step { by: :ann, place: 0, action: :post_by_script(first) },
+    Step { by: :bob, place: 0, action: :save_blank },
+    Step { by: :bob, place: 0, action: :save(Name { code: each(:b, :c), title: :noise }) },
+    Step { by: :bob, place: 0, action: :save(Name { code: :b, title: :noise }) },
+    Step { by: :bob, place: 0, action: :save(Name { code: :c, title: :noise }) },
+  ])
+}
+
+test "of forms that are saved at once one wins, and scripts that post at once lose no renaming" {
+  with_server([noize], () => {
+    (clerk, by_form) = (signed_in("admin"), each(true, false))
+    form = open_form(clerk)
+    statuses = simulate(only: [], () => {
+      tasks.map_index(3, i => {
+        if by_form {
+          save_form(clerk, form, "{i}", "Noise").status()
+        } else {
+          rename_by_script(clerk, "{i}", "Noise").status()
+        }
+      })
+    })
+
+    expect statuses.sorted() == if by_form { [303, 409, 409] } else { [303, 303, 303] }
+    rows = renamings(anonymous())
+    expect rows.size == statuses.count(status => status == 303)
+
+    // Each starts from the name that the one before it left.
+    var name = "8.04 Noize"
+    for row in reverse rows {
+      expect row.cut('|').0 == name
+      name = row.cut('|').1 else ""
+    }
+
+    expect anonymous().get("/ordinances/1").contains("<h1>{name}</h1>")
+  })
 }
