@@ -53,7 +53,8 @@ The first three hold within every edition.
 - If a page's address names an edition, its calculator and its download stay in that edition, even if it's the latest.
 - An earlier edition's page says that it isn't the latest, and offers clerks nothing to change. Under a price and its tables, one sentence gives the latest edition's total for those days, and how many of them that leaves not priced.
 - Every price names its edition, and links to the same days in it. The link has the dates and ranges in the order typed, with none joined or left out. One that was cited when links joined and sorted the days gives the same breakdown and total, and its rows are the joined ranges.
-- An ordinance has a code of up to 100 characters and a title of up to 500, and each needs a character that can be seen. A clerk may correct either, and of two corrections the later wins. An ordinance may have no schedule yet.
+- An ordinance has a code of up to 100 characters and a title of up to 500, and each needs a character that can be seen. An ordinance may have no schedule yet.
+- A clerk may correct the code or the title. If the ordinance has been renamed since they opened the form, even back to the same name, nothing is saved. They get 409 and the form again, with what they typed and the present name, and can save that. A bad code or title gets its 400 first. For a script that posts only a code and a title, the later wins.
 - A code is refused if it differs from another only in case, in the kind or number of its spaces, in characters that can't be seen, or in how an accent was typed.
 - An ordinance can have a few thousand entries, which is enough. At about 7,000 standing schedules, changes start to run out of time and fail.
 - Ordinances are listed by code, with numbers in numeric order, so 8.04 comes before 8.5.

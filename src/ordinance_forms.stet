@@ -1,5 +1,6 @@
 // The pages where a clerk adds an ordinance, or corrects its code and title.
 import error
+import markup
 import unicode
 import server/db { Tx }
 import server/http { Response }
@@ -17,7 +18,11 @@ pub fn add_routes(edit router: http.Router<Text>) {
   router.change("POST /ordinances/:id", rename)
 }
 
-data HeadingForm is http.Form { code: Text = "", title: Text = "" }
+data HeadingForm is http.Form {
+  code: Text = "",
+  title: Text = "",
+  renamed_count: Int? = none,  // how many renamings the ordinance had when the clerk saw its name
+}
 
 fn HeadingForm.read(self) -> Heading {
   Heading {
@@ -38,6 +43,12 @@ fn read_line(typed: Str, max_chars: Int) -> Text? {
 fn form_page(id: Int?, form: HeadingForm, problem: Str? = none, status: u16 = 200) -> Response {
   title = if id is none { "Add an ordinance" } else { "Correct an ordinance's name" }
   action: Href = if id is some(known) { "/ordinances/{known}" } else { "/ordinances" }
+  count_field: Html = if form.renamed_count is some(count) {
+    "<input type=\"hidden\" name=\"renamed_count\" value=\"{count}\">"
+  } else {
+    ""
+  }
+
   layout.respond(
     title,
     """
@@ -45,7 +56,7 @@ fn form_page(id: Int?, form: HeadingForm, problem: Str? = none, status: u16 = 20
       <form method="post" action="{action}">
       <label>Code <span class="hint">such as 8.04.010</span> <input name="code" value="{form.code}" required></label>
       <label>Title <input name="title" value="{form.title}" required></label>
-      <button>Save</button>
+      {count_field}<button>Save</button>
       </form>
       """,
     status,
@@ -62,13 +73,21 @@ fn add(clerk: Clerk, edit tx: Tx, form: HeadingForm) -> Response {
 
 fn edit_page(_: Clerk, edit tx: Tx, id: Int) -> Response {
   ordinance = ordinances.find(edit tx, id)
-  form_page(id, HeadingForm { code: ordinance.code, title: ordinance.title })
+  renamed_count = ordinances.count_renamings(edit tx, ordinance)
+  form_page(id, HeadingForm { code: ordinance.code, title: ordinance.title, renamed_count })
 }
 
 fn rename(clerk: Clerk, edit tx: Tx, id: Int, form: HeadingForm) -> Response {
   ordinance = ordinances.find(edit tx, id)
-  ordinances.rename(edit tx, clerk, ordinance, form.read()) catch failure {
-    return form_page(id, form, forms.refusal(failure), failure.status)
+  ordinances.rename(edit tx, clerk, ordinance, form.read(), form.renamed_count) catch failure {
+    if failure.client_code() != ordinances.stale_name_code {
+      return form_page(id, form, forms.refusal(failure), failure.status)
+    }
+
+    // Only the form that tells the clerk the present name gets the present count.
+    renamed_count = ordinances.count_renamings(edit tx, ordinance)
+    problem = "This ordinance was renamed after you opened the form, so nothing was saved. The name is now “{ordinance.name()}”. Check what you typed, and save it again."
+    return form_page(id, HeadingForm { ..form, renamed_count }, problem, failure.status)
   }
 
   http.redirect("/ordinances/{id}")

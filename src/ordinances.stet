@@ -6,6 +6,7 @@ import time { Date }
 import server/db { Tx }
 import server/db_group
 import server/members_sql
+import server/row
 import server/tables
 import ./accounts { Clerk }
 import ./history { Schedule }
@@ -136,6 +137,13 @@ pub fn renamings_of(edit tx: Tx, ordinance: Ordinance) -> List<Renaming> {
   )
 }
 
+// None is ever edited or removed, so the same count means that the name hasn't changed.
+pub fn count_renamings(edit tx: Tx, ordinance: Ordinance) -> Int {
+  row.required(
+    tx.one<Int>("select count(*) from {Renamings.rows()} where ordinance_id = {ordinance.id}")
+  )
+}
+
 // ## Changes
 
 // What a clerk calls an ordinance.
@@ -240,16 +248,34 @@ pub fn add(edit tx: Tx, clerk: Clerk, heading: Heading) -> Int {
   id
 }
 
-// Saving the name that it already has changes nothing.
-pub fn rename(edit tx: Tx, clerk: Clerk, ordinance: Ordinance, heading: Heading) {
+// `renamed_count` is how many renamings it had when the clerk last saw its name, or none for a
+// script. Saving the name that it already has changes nothing.
+pub fn rename(
+  edit tx: Tx,
+  clerk: Clerk,
+  ordinance: Ordinance,
+  heading: Heading,
+  renamed_count: Int?,
+) {
   is_taken = is_code_taken(edit tx, ordinance.id, heading.code)
   stamp = stamp_for(edit tx, clerk)
   update(edit tx, clerk, ordinance.id, group => {
     // Renaming an ordinance changes no price.
     claim identical(group.entries, (old group).entries)
 
+    // It leaves the name that was asked for, and never undoes a renaming that the clerk hasn't
+    // seen.
+    claim if succeeds { group.heading == some(heading) }
+    claim if renamed_count is some(count) and count != (old group).renamings.size {
+      group.heading == (old group).heading
+    }
+
     was = group.heading else panic("an ordinance is never removed")
     if was == heading { return }
+    if renamed_count is some(count) and count != group.renamings.size {
+      fail error.conflict(code: stale_name_code)
+    }
+
     if is_taken { fail code_taken() }
     maps.insert(edit group.renamings, group.renamings.size + 1, Renaming {
       old_code: was.code,
@@ -262,6 +288,8 @@ pub fn rename(edit tx: Tx, clerk: Clerk, ordinance: Ordinance, heading: Heading)
     group.heading = heading
   })
 }
+
+pub const stale_name_code = "stale_name"
 
 // The unique index knows less than `names.key` does. It's this read of every code that keeps two
 // clerks from taking one at once, since transactions are serializable.
