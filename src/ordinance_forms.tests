@@ -64,7 +64,7 @@ test "a code is saved if it can be seen, and told from every other" (codes: Code
 // ## Renaming
 
 // Edition 2 has $50 from January, and $100 with a cap of $75 from March. Three entries follow it.
-const noize: Sql = """
+pub const noize: Sql = """
   insert into ordinance (code, title) values ('8.04', 'Noize'), ('9', 'Weeds');
   insert into entry (ordinance_id, number, replaces, effective_on, fine_cents, cap_cents, reason) values
     (1, 1, null, '2027-01-01', 5000, null, null),

@@ -6,6 +6,7 @@ import server/scenarios { Reply, TestClient, anonymous }
 import server/test_db
 import ./editions { corrected, fines_in_sheet, price_in }
 import ./main { ask_for_review, between, press_publish, publish, signed_in, with_server, words }
+import ./ordinance_forms { noize }
 
 with scenarios
 with Keys, KeyChecks = FakeKeys.with_keys([("DATABASE_URL", "".bytes)])
@@ -30,6 +31,27 @@ test "a date is reviewed and published just if it's from 1600 on" (date: TypedDa
   })
 }
 
+// What a review says about each run of days whose price changes.
+pub fn runs_in(review: Reply) -> List<Text> { between(review.body, "<li>", "</li>") }
+
+test "a new schedule's review says what its days will cost, and what they cost now" {
+  with_server([noize], () => {
+    clerk = signed_in("admin")
+    backdated = ask_for_review(clerk, "2027-02-01", "500")
+    expect words(backdated)
+      .contains("From 2027-02-01 through 2027-03-31, each day will cost $500.00")
+    expect runs_in(backdated)
+      == ["On 2027-02-01 to 2027-03-31, the price of a day goes from $50.00 to $500.00."]
+    expect runs_in(ask_for_review(clerk, "2026-12-01", "50"))
+      == ["On 2026-12-01 to 2026-12-31, the price of a day goes from not priced to $50.00."]
+
+    same = clerk.post("/ordinances/1/schedules", "effective_on=2027-06-01&fine=300&cap=200", :form)
+    expect words(same).contains("From 2027-06-01, each day will cost $200.00")
+    expect same.contains("No day's price changes.") and runs_in(same).is_empty()
+    expect stored_entries() == 5
+  })
+}
+
 // ## Corrections
 
 pub fn correct(
@@ -46,9 +68,6 @@ pub fn correct(
 }
 
 pub fn stored_entries() -> Int { test_db.rows("select number from entry").size }
-
-// What a review says about each run of days whose price changes.
-pub fn runs_in(review: Reply) -> List<Text> { between(review.body, "<li>", "</li>") }
 
 test "a clerk gets Correct beside each schedule, and its form starts with the old values" {
   with_server([corrected], () => {
