@@ -377,10 +377,9 @@ fn Book.take_step(edit self, clerk: TestClient, id: Int, pick: Pick?, added: Fin
   @enter(kind, replaced, added)
   after = by_date(@standing())
   expect table_rows(review.body) == expected_history(after)
-  if replaced is not none {
-    expect between(review.body, "<li>", "</li>") == expected_runs(before, after)
-  }
-
+  runs = expected_runs(before, after)
+  expect between(review.body, "<li>", "</li>") == runs
+  expect review.contains("No day's price changes.") == runs.is_empty()
   expect press_publish(clerk, review).header("location") == "/ordinances/{id}"
 }
 
