@@ -38,7 +38,7 @@ The first three hold within every edition.
 - When some days aren't priced, the total says that it's for the priced days only.
 - Two or more dates or ranges get the table "By date or range", even if they're the same or none is priced. Its rows are numbered from 1 in the order typed, and are never joined. A blank line has no row, and a range of one day is shown as that date.
 - A row's days are all those in its date or range. Under its amount, it says how many of them aren't priced, and how many were already charged in a row above. A row that's left with no day to charge has "not priced" or "charged above" for its amount, and never $0.00.
-- Before they publish a schedule, a clerk is shown the days that it will price and the history as it will be. Before they correct or withdraw one, they're shown that history and each run of days whose price changes, with the price before and after. If the record gets another entry meanwhile, nothing is saved, and they get 409 and the review again.
+- Before they publish, correct or withdraw a schedule, a clerk is shown the history as it will be, and each run of days whose price changes, with the price before and after. A new schedule's review also says which days it will price, and at what. If the record gets another entry meanwhile, nothing is saved, and they get 409 and the review again.
 - A clerk's script may publish, correct or withdraw without a review.
 - A correction replaces a schedule's date, fine and cap in one step. Another standing schedule's date gets 409, and changing nothing gets 400.
 - A withdrawal leaves its days to the schedule before it, or not priced if there's none, and frees its date.

@@ -310,10 +310,11 @@ fn review_page(
 
   Proposal { change, reason } = form.read(purpose)
   proposed = record.history_after(change)
-  summary = if change.replaces is none and change.schedule is some(added) {
+  runs = price_changes.between(record.history(record.latest()), proposed)
+  new_price: Html = if change.replaces is none and change.schedule is some(added) {
     promise(proposed, added)
   } else {
-    changed_prices(price_changes.between(record.history(record.latest()), proposed))
+    ""
   }
 
   public_reason: Html = if reason is some(text) {
@@ -328,7 +329,7 @@ fn review_page(
     """
       {subject(ordinance, purpose)}
       {forms.alert(problem)}
-      {summary}
+      {new_price}{changed_prices(runs)}
       <h2>The history as it will be</h2>
       {history_view.render(proposed)}
       {public_reason}
