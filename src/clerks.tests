@@ -3,7 +3,7 @@ import keys { FakeKeys }
 import sql
 import tasks
 import server/db { Schema }
-import server/scenarios { TestClient, as_user, move_clock, start, wait }
+import server/scenarios { Reply, TestClient, as_user, move_clock, start, wait }
 import server/test_db
 import ./database
 import ./main {
@@ -184,6 +184,30 @@ test "a start that's cut short never leaves the new admin below the old" {
     expect removable_by(first).is_empty()
     restart_with("second")
     expect removable_by(first).is_empty() and removable_by(signed_in("second")) == ["first"]
+  })
+}
+
+// ## Names that look alike
+
+fn post_clerk(admin: TestClient, name: Str) -> Reply {
+  admin.post("/clerks", "name={name.percent_encode()}&password=a-first-password", :form)
+}
+
+fn stored_names() -> List<Text> {
+  test_db.rows("select name from st_member").map(row => copy (row[0] else "")).sorted()
+}
+
+test "a name that looks like a present clerk's is refused, until that clerk has been removed" {
+  with_server(() => {
+    admin = signed_in("admin")
+    expect post_clerk(admin, "Ann Lee").status() == 303
+    twin = post_clerk(admin, "Ann  Lee")
+    expect twin.status() == 409 and twin.contains("Another clerk has that name.")
+    expect twin.body.contains(`value="Ann  Lee"`) and stored_names() == ["Ann Lee", "admin"]
+    expect post_clerk(admin, "AnnLee").status() == 303
+
+    expect post_removal(admin, "ann lee") == 303
+    expect post_clerk(admin, each("Ann Lee", "Ann  Lee")).status() == 303
   })
 }
 
