@@ -10,6 +10,7 @@ import ./main {
   add_clerk, ask_for_review, between, calculate, press_publish, publish, removal_path, signed_in,
   stored_schedules, try_sign_in, with_server, words,
 }
+import ./ordinance_forms { Code, Codes, as_seen }
 
 with scenarios
 with Keys, KeyChecks = FakeKeys.with_keys([("DATABASE_URL", "".bytes)])
@@ -208,6 +209,50 @@ test "a name that looks like a present clerk's is refused, until that clerk has 
 
     expect post_removal(admin, "ann lee") == 303
     expect post_clerk(admin, each("Ann Lee", "Ann  Lee")).status() == 303
+  })
+}
+
+// The accounts library takes no name that has an odd space, one at either end, or an unseen
+// character.
+fn is_well_formed(name: Code) -> Bool {
+  not as_seen(name).is_empty()
+    and name.first() != :space
+    and name.last() != :space
+    and not name.any(piece => piece is :no_break_space | :thin_space | :zero_width | :soft_hyphen)
+}
+
+test "an account is added only if its name can be told from every other" (
+  names: Codes,
+  by_settings: Bool,
+) {
+  with_server(() => {
+    admin = signed_in("admin")
+    var added: List<Text> = ["admin"], taken = List<Text>()
+    for name in names {
+      (typed, seen) = (name.map(piece => piece.typed).join(""), as_seen(name))
+      expected = if taken.has(seen) { 409 } else if is_well_formed(name) { 303 } else { 400 }
+      if by_settings {
+        restart_with(typed)
+      } else {
+        expect post_clerk(admin, typed).status() == expected
+      }
+
+      if expected == 303 {
+        added.push(typed)
+        taken.push(seen)
+      }
+
+      expect stored_names() == added.sorted()
+    }
+  })
+}
+
+test "of names that look alike and are added at once, one is saved" {
+  with_server(() => {
+    (admin, names) = (signed_in("admin"), ["Ann Lee", "Ann  Lee", "ann   lee"])
+    statuses =
+      simulate(only: [], () => tasks.map_index(3, i => post_clerk(admin, names[i]).status()))
+    expect statuses.sorted() == [303, 409, 409] and stored_names().size == 2
   })
 }
 

@@ -20,7 +20,7 @@ with Keys, KeyChecks = FakeKeys.with_keys([("DATABASE_URL", "".bytes)])
 // ## Codes
 
 // `seen` is what a reader makes of each piece, whatever its case.
-table Piece      | typed: Str | seen: Str {
+pub table Piece | typed: Str | seen: Str {
   one            | "1"        | "1"
   raised_one     | "¹"        | "¹"
   small          | "e"        | "e"
@@ -35,11 +35,11 @@ table Piece      | typed: Str | seen: Str {
   soft_hyphen    | "\u{ad}"   | ""
 }
 
-type Code = List<Piece> where it.size <= 4
-type Codes = List<Code> where 1 <= it.size <= 12
+pub type Code = List<Piece> where it.size <= 4
+pub type Codes = List<Code> where 1 <= it.size <= 12
 
 // A page shows a run of spaces as one, and none at either end.
-fn as_seen(code: Code) -> Text {
+pub fn as_seen(code: Code) -> Text {
   code.map(piece => piece.seen).join("").words().list().join(" ")
 }
 
