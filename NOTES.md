@@ -61,6 +61,7 @@ The first three hold within every edition.
 - Hearing officers don't sign in.
 - Any clerk may change any ordinance. A sign-in lasts twelve hours, and a new password ends the clerk's other sign-ins.
 - Nobody can sign themselves up. An admin chooses a clerk's first password, and so can sign in as them until they change it. A clerk who forgets theirs is removed and added again.
+- A new clerk's name gets 409 if it differs from a present clerk's or admin's only as two codes may not. Such a name in the settings adds no admin, and is tried again at each start. Those who already have such names can still sign in.
 - An admin may remove any clerk, and any admin who was added before them. A post that tries to remove themselves or a later admin gets 403.
 - Removing someone ends their sign-ins at once, and leaves what they published and the clerks whom they added.
 - Admins whom a database had before they could be removed are in the order of the server's clock when each was added. For later ones the clock doesn't matter.

@@ -1,14 +1,16 @@
 // The page where an admin adds and removes clerks, and removes earlier admins.
+import error
 import markup
 import server/db { Tx }
 import server/http { Response, Staff }
 import server/members { Member }
-import server/members_sql
+import server/members_sql { MemberName }
 import server/verbs { Verbs }
 import ./accounts { admin_role }
 import ./database
 import ./forms
 import ./layout
+import ./names
 
 type Admin = Staff<Text>
 
@@ -55,6 +57,7 @@ fn add(admin: Admin, form: NewClerk) -> Response {
   {
     hash = members.hash_password(form.password, database.accounts)
     db.transaction(tx => {
+      check_name_is_free(edit tx, form.name)
       _ = members.add_account(edit tx, form.name, hash, database.accounts)
     })
   } catch failure {
@@ -62,6 +65,17 @@ fn add(admin: Admin, form: NewClerk) -> Response {
   }
 
   http.redirect("/clerks")
+}
+
+// The library knows less than `names.key` does. It's this read of every name that keeps two
+// that look alike from being added at once, since transactions are serializable. `own_id` is for an
+// account that this transaction has already added.
+pub fn check_name_is_free(edit tx: Tx, name: Str, own_id: Str? = none) {
+  key = names.key(name)
+  present = tx.all<MemberName>("select id, name from {members_sql.member_names()} member")
+  if present.any(member => member.id != own_id and names.key(member.name) == key) {
+    fail error.conflict(code: "taken")
+  }
 }
 
 // This signs them out, and leaves what they published and the clerks whom they added. The library

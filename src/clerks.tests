@@ -3,7 +3,7 @@ import keys { FakeKeys }
 import sql
 import tasks
 import server/db { Schema }
-import server/scenarios { Reply, TestClient, as_user, move_clock, start, wait }
+import server/scenarios { Reply, TestClient, as_user, checkpoint, move_clock, start, wait }
 import server/test_db
 import ./database
 import ./main {
@@ -253,6 +253,37 @@ test "of names that look alike and are added at once, one is saved" {
     statuses =
       simulate(only: [], () => tasks.map_index(3, i => post_clerk(admin, names[i]).status()))
     expect statuses.sorted() == [303, 409, 409] and stored_names().size == 2
+  })
+}
+
+test "a name in the settings that looks like a clerk's adds nobody while that clerk is present" {
+  with_server(() => {
+    admin = signed_in("admin")
+    expect post_clerk(admin, "Ann Lee").status() == 303
+    since = checkpoint()
+    restart_with("Ann  Lee")
+    expect stored_names() == ["Ann Lee", "admin"] and since.was_logged("the admin can't be added")
+
+    expect post_removal(admin, "ann lee") == 303
+    restart_with("Ann  Lee")
+    expect stored_names() == ["Ann  Lee", "admin"]
+  })
+}
+
+test "clerks whose names already look alike can still sign in" {
+  with_server(() => {
+    with db.Pool = db.new_pool(), db.Db = test_db.of_scene() {
+      _ = db.execute("""
+        insert into st_member (id, name, login_name, role, stamp)
+        select twin.id, twin.name, lower(twin.name), 0, stamp from st_member, (values
+          ('m0668000000000001aaaaaaaaaaaaaaaa', 'Ann Lee'),
+          ('m0668000000000002aaaaaaaaaaaaaaaa', 'Ann  Lee')) twin (id, name)
+        """)
+    }
+
+    restart_with("admin")
+    expect try_sign_in(each("Ann+Lee", "Ann++Lee"), "admin-password-1").status() == 303
+    expect post_clerk(signed_in("admin"), "bo").status() == 303
   })
 }
 

@@ -60,11 +60,12 @@ fn main() {
   var opened = db.open_from_settings(db.all_serializable())
   opened.migrate<database.Migrations>()
   with Db = opened {
-    members.add_admin_from_env(
+    members.add_admin_from_env_with(
       "ADMIN_NAME",
       "ADMIN_PASSWORD",
       database.accounts,
       accounts.admin_role,
+      (tx, admin) => clerks.check_name_is_free(edit tx, admin.name, admin.id),
     )
   }
 

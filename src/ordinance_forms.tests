@@ -20,7 +20,7 @@ with Keys, KeyChecks = FakeKeys.with_keys([("DATABASE_URL", "".bytes)])
 // ## Codes
 
 // `seen` is what a reader makes of each piece, whatever its case.
-pub table Piece | typed: Str | seen: Str {
+pub table Piece  | typed: Str | seen: Str {
   one            | "1"        | "1"
   raised_one     | "¹"        | "¹"
   small          | "e"        | "e"
