@@ -238,6 +238,11 @@ const a_schedule_a_day: Sql = """
   select 1, number, date '2026-12-31' + number, 1000 from generate_series(1, 3000) number
   """
 
+const more_schedules: Sql = """
+  insert into entry (ordinance_id, number, effective_on, fine_cents)
+  select 1, number, date '2026-12-31' + number, 1000 from generate_series(3001, 6001) number
+  """
+
 test "2,000 dates each get a row, on an ordinance with 3,000 schedules" {
   with_server([a_schedule_a_day], () => {
     start = date("2027-01-01").day_number()
@@ -247,5 +252,16 @@ test "2,000 dates each get a row, on an ordinance with 3,000 schedules" {
     expect rows[..2000] == List.filled_by(2000, at => "{at + 1}|{dates[at]}|1|$10.00")
     expect rows[1999..] == ["2000|2027-01-01|1|$10.00", "Total|$20,000.00"]
     expect items_in(anonymous().get(citation_in(page))) == rows
+  })
+}
+
+test "2,900 dates are priced in an earlier edition that has 6,000 schedules" {
+  with_server([a_schedule_a_day, more_schedules], () => {
+    start = date("2027-01-01").day_number()
+    dates = List.filled_by(2900, at => Date.from_day_number(start + 2 * (2899 - at)).text())
+    page = anonymous().get("/ordinances/1?edition=6000&days={dates.join(",")}")
+    expect page.status() == 200
+    expect items_in(page)
+      == List.filled_by(2900, at => "{at + 1}|{dates[at]}|1|$10.00") + ["Total|$29,000.00"]
   })
 }

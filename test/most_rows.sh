@@ -1,6 +1,6 @@
 #!/bin/sh
 # Runs the built server on as many dates and ranges as an address has room for, and an ordinance
-# with 3,000 schedules. Those go straight into the database, since posting them would take minutes.
+# with thousands of schedules. They go straight into the database, since posting would take minutes.
 set -e
 command -v psql > /dev/null || { echo "psql isn't on the PATH" > "$SKIP_FILE"; exit 0; }
 "$PROGRAM" > server.log 2>&1 &
@@ -41,3 +41,14 @@ ranges() { for _ in $(seq "$1"); do printf ',2027-01-01+to+2037-12-13'; done; }
 check "$(dates 2900)" 2900 '$29,000.00'
 check "$(ranges 1280)" 1280 '$40,000.00'
 check "$(dates 1500)$(ranges 620)" 2120 '$40,000.00'
+
+# With twice the schedules, eight callers at once each get their price every time.
+sql "insert into entry (ordinance_id, number, effective_on, fine_cents)
+  select 1, number, date '2026-12-31' + number, 1000 from generate_series(3002, 6001) number"
+address="$URL/ordinances/1?edition=6000&days=$(dates 2900)"
+get "$address" > page.html
+item_table page.html > items.html
+[ "$(grep -c '>$10.00<' items.html)" -eq 2900 ]
+has items.html 'Total</th><td class="amount">$29,000.00<'
+seq 320 | xargs -P 8 -n 1 sh -c 'curl --silent --show-error --fail "$0" | cmp - page.html' "$address" \
+  || { tail server.log; exit 1; }
