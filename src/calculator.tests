@@ -1,10 +1,12 @@
 // The table "By date or range", and the button that asks for a price.
 import keys { FakeKeys }
 import sql
+import tasks
 import time { Date }
 import server/scenarios { Reply, anonymous }
 import ./editions { citation_in }
 import ./helpers { date }
+import ./history { History, Schedule }
 import ./main { between, calculate, publish, signed_in, with_server, words }
 import ./public_pages { table_rows }
 import ./schedule_forms { correct, withdraw }
@@ -264,4 +266,49 @@ test "2,900 dates are priced in an earlier edition that has 6,000 schedules" {
     expect items_in(page)
       == List.filled_by(2900, at => "{at + 1}|{dates[at]}|1|$10.00") + ["Total|$29,000.00"]
   })
+}
+
+// Thousands of dates or ranges, each `step` days after the last and `growth` days longer. They wrap
+// around, so a long step shuffles them, and a short one makes ranges overlap or nest.
+data Shape { step: Stride, length: Length, growth: Growth, days_per_schedule: Spacing }
+type Stride = Int where -3000 <= it <= 3000
+type Length = Int where 0 <= it <= 6000
+type Growth = Int where 0 <= it <= 4
+type Spacing = Int where 1 <= it <= 3
+
+// A test counts CPU time in steps, so this is the same on every machine. It allows a fifth of what
+// a request may use, which is far too little to go through the schedules or the dates for each
+// date.
+fn price_in_good_time(shape: Shape) {
+  start = date("2027-01-01").day_number()
+  schedules = List.filled_by(6000, at => Schedule {
+    effective_on: Date.from_day_number(start + at * shape.days_per_schedule),
+    fine_cents: at,
+    cap_cents: none,
+  })
+
+  typed = typed_days.show(List.filled_by(2900, at => {
+    first = start - 100 + (at * shape.step).floor_mod(12_007)
+    Span { first, last: first + shape.length + at * shape.growth }
+  }))
+
+  edition = Edition { number: 6000, is_named: true, history: History { schedules } }
+  latest = Edition { ..edition, number: 6001 }
+  (page, status) = tasks.isolated(limits: tasks.Limits { cpu: :total(50ms) }, () => {
+    render(1, edition, latest, typed, is_again: false)
+  })
+
+  expect status == 200 and page.text().contains("<td>2900</td>")
+}
+
+test "thousands of dates or ranges are priced in good time, however they lie" (
+  shape: Shape,
+  are_dates: Bool,
+) {
+  price_in_good_time(if are_dates { Shape { ..shape, length: 0, growth: 0 } } else { shape })
+}
+
+test "so are dates in either order, and ranges that each enclose the last" {
+  (step, growth) = each((2, 0), (-2, 0), (-1, 2), (0, 0))
+  price_in_good_time(Shape { step, length: 0, growth, days_per_schedule: 1 })
 }
