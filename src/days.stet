@@ -65,52 +65,49 @@ fn add_last(edit spans: List<Span>, span: Span) {
   }
 }
 
+// Returns the range of the spans that have a day in `window`. It's a binary search, since a price
+// asks this for each of thousands of schedules and dates.
+fn Days.overlapping(self, window: Span) -> (Int, Int) {
+  claim 0 <= result.0 <= result.1 <= @spans.size
+  claim every at in 0..@spans.size {
+    (at < result.0) == (@spans[at].last < window.first)
+      and (at < result.1) == (@spans[at].first <= window.last)
+  }
+
+  (
+    @spans.partition_point(span => span.last < window.first),
+    @spans.partition_point(span => span.first <= window.last),
+  )
+}
+
 // Returns those of these days that are in `window`.
 pub fn Days.during(self, window: Span) -> Days {
   claim every day: Int {
     covers(result.spans, day) == (covers(@spans, day) and window.first <= day <= window.last)
   }
 
-  var spans = List<Span>()
-  for at, span in @spans {
-    invariant if at < @spans.size {
-      every kept in spans { kept.last < @spans[at].first }
-    }
-
-    // What's been kept is the window's part of the spans so far.
-    invariant every day: Int {
-      covers(spans, day) == (covers(@spans[..at], day) and window.first <= day <= window.last)
-    }
-
-    (first, last) = (max(span.first, window.first), min(span.last, window.last))
-    if first <= last { spans.push(Span { first, last }) }
+  (from, to) = @overlapping(window)
+  Days {
+    spans: @spans[from..to].map(span => Span {
+      first: max(span.first, window.first),
+      last: min(span.last, window.last),
+    }),
   }
-
-  Days { spans }
 }
 
-// Returns those of these days that aren't in `gap`.
-pub fn Days.without(self, gap: Span) -> Days {
+// Takes out the days that are in `gap`.
+pub fn Days.remove(edit self, gap: Span) {
   claim every day: Int {
-    covers(result.spans, day) == (covers(@spans, day) and not (gap.first <= day <= gap.last))
+    covers(@spans, day) == (covers(old @spans, day) and not (gap.first <= day <= gap.last))
   }
 
-  var spans = List<Span>()
-  for at, span in @spans {
-    invariant if at < @spans.size {
-      every kept in spans { kept.last < @spans[at].first }
-    }
-
-    if span.first < gap.first {
-      spans.push(Span { first: span.first, last: min(span.last, gap.first - 1) })
-    }
-
-    if gap.last < span.last {
-      spans.push(Span { first: max(span.first, gap.last + 1), last: span.last })
-    }
-  }
-
-  Days { spans }
+  (from, to) = @overlapping(gap)
+  if from == to { return }
+  (first, last) = (@spans[from].first, @spans[to - 1].last)
+  var ends = List<Span>()
+  if first < gap.first { ends.push(Span { first, last: gap.first - 1 }) }
+  if gap.last < last { ends.push(Span { first: gap.last + 1, last }) }
+  @spans.replace_range(from, to, ends)
 }
 
 pub fn Days.is_empty(self) -> Bool { @spans.is_empty() }

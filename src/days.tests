@@ -1,5 +1,11 @@
 fn span(first: Day, last: Day) -> Span { Span { first, last } }
 
+fn Days.without(self, gap: Span) -> Days {
+  var rest = self
+  rest.remove(gap)
+  rest
+}
+
 test "spans that overlap or touch are joined, in order" {
   days = Days.of([span(20, 22), span(1, 9), span(3, 4), span(10, 10), span(20, 22), span(12, 12)])
   expect days.spans == [span(1, 10), span(12, 12), span(20, 22)]
@@ -33,4 +39,24 @@ test "the days are those of a plain set" (ends: List<(NearDay, NearDay)>) {
   for day in 0..=30 {
     expect days.during(span(day, day)).is_empty() != model.has(day)
   }
+}
+
+test "a window keeps just its own days, and removing it leaves just the others" (
+  ends: List<(NearDay, NearDay)>,
+  one_end: NearDay,
+  other_end: NearDay,
+) {
+  days = Days.of(ends.map(((a, b)) => span(min(a, b), max(a, b))))
+  window = span(min(one_end, other_end), max(one_end, other_end))
+  var inside = List<Span>(), outside = List<Span>()
+  for day in 0..=30 {
+    if not ends.any(((a, b)) => min(a, b) <= day <= max(a, b)) { continue }
+    if window.first <= day <= window.last {
+      inside.push(span(day, day))
+    } else {
+      outside.push(span(day, day))
+    }
+  }
+
+  expect days.during(window) == Days.of(inside) and days.without(window) == Days.of(outside)
 }

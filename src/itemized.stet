@@ -38,10 +38,10 @@ pub fn items(history: History, entered: [Span]) -> List<Item> {
   claim result.sum(item => item.cents else 0)
     == (pricing.price(history, entered).total_cents else 0)
 
-  calendar = Days.of([Span { first: days.earliest, last: days.latest }])
+  var uncharged = Days.of([Span { first: days.earliest, last: days.latest }])
   too_early = history.before_first()
-  unpriced = if too_early is some(span) { calendar.during(span) } else { Days.of([]) }
-  var uncharged = if too_early is some(span) { calendar.without(span) } else { calendar }
+  unpriced = if too_early is some(span) { uncharged.during(span) } else { Days.of([]) }
+  if too_early is some(span) { uncharged.remove(span) }
   var listed = List<Item>()
   proof none_owed(schedules, entered[..0], days.latest + 1)
   for at, span in entered {
@@ -60,7 +60,7 @@ pub fn items(history: History, entered: [Span]) -> List<Item> {
     proof if charged.is_empty() { none_owed(schedules, charged.spans, days.latest + 1) }
     cents: Int? = if charged.is_empty() { none } else { cost(history, charged) }
     listed.push(Item { span, unpriced: unpriced.during(span), charged, cents })
-    uncharged = uncharged.without(span)
+    uncharged.remove(span)
   }
 
   proof if every day: Day {
