@@ -56,7 +56,7 @@ The first three hold within every edition.
 - An ordinance has a code of up to 100 characters and a title of up to 500, and each needs a character that can be seen. An ordinance may have no schedule yet.
 - A clerk may correct the code or the title. If the ordinance has been renamed since they opened the form, even back to the same name, nothing is saved. They get 409 and the form again, with what they typed and the present name, and can save that. A bad code or title gets its 400 first. For a script that posts only a code and a title, the later wins.
 - A code is refused if it differs from another only in case, in the kind or number of its spaces, in characters that can't be seen, or in how an accent was typed.
-- An ordinance can have a few thousand entries, which is enough. At about 7,000 standing schedules, changes start to run out of time and fail.
+- An ordinance can have a few thousand entries and a few thousand renamings, which is enough. At about 7,000 standing schedules, changes start to run out of time and fail.
 - Ordinances are listed by code, with numbers in numeric order, so 8.04 comes before 8.5.
 - Hearing officers don't sign in.
 - Any clerk may change any ordinance. A sign-in lasts twelve hours, and a new password ends the clerk's other sign-ins.

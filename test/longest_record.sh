@@ -43,3 +43,16 @@ for page in page.html cited.html; do
   has $page '$4,000.00'
   has $page 'a total of $5,988.00 for the priced days only'
 done
+
+# Another ordinance has been renamed 1,000 times, with the longest code and title.
+post "$URL/ordinances" -d code=2 -d title=Renamed
+psql --quiet --set ON_ERROR_STOP=1 "$DATABASE_URL" <<'END'
+insert into renaming (ordinance_id, number, made_at, clerk_name, old_code, old_title, new_code, new_title)
+select 2, number, now(), 'admin', repeat('"', 100), repeat('"', 500), repeat('"', 100), repeat('"', 500)
+from generate_series(1, 1000) number
+END
+
+post "$URL/ordinances/2" -d "code=2&title=Again&renamed_count=1000"
+post "$URL/ordinances/2/record" > renamings.html
+[ "$(grep -c '<td>admin</td>' renamings.html)" -eq 1001 ]
+has renamings.html '>2 Again<'
