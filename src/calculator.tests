@@ -4,12 +4,11 @@ import sql
 import tasks
 import time { Date }
 import server/scenarios { Reply, anonymous }
-import ./editions { citation_in }
-import ./helpers { date }
+import ./helpers/pages { between, citation_in, table_rows, words }
+import ./helpers/requests { calculate, correct, publish, signed_in, withdraw }
+import ./helpers/server { with_server }
+import ./helpers/values { date }
 import ./history { History, Schedule }
-import ./main { between, calculate, publish, signed_in, with_server, words }
-import ./public_pages { table_rows }
-import ./schedule_forms { correct, withdraw }
 
 with scenarios
 with Keys, KeyChecks = FakeKeys.with_keys([("DATABASE_URL", "".bytes)])

@@ -6,20 +6,18 @@ import server/db { Schema }
 import server/scenarios { Reply, TestClient, as_user, checkpoint, move_clock, start, wait }
 import server/test_db
 import ./database
-import ./main {
-  add_clerk, ask_for_review, between, calculate, press_publish, publish, removal_path, signed_in,
-  stored_schedules, try_sign_in, with_server, words,
+import ./helpers/look_alikes { Code, Codes, as_seen }
+import ./helpers/pages { between, words }
+import ./helpers/requests {
+  add_clerk, ask_for_review, calculate, press_publish, publish, removal_path, signed_in,
+  try_sign_in,
 }
-import ./ordinance_forms { Code, Codes, as_seen }
+import ./helpers/server { restart_with, stored_schedules, with_server }
 
 with scenarios
 with Keys, KeyChecks = FakeKeys.with_keys([("DATABASE_URL", "".bytes)])
 
 const ordinance: Sql = "insert into ordinance (code, title) values ('8.04', 'Noise')"
-
-fn restart_with(admin: Str, password: Str? = none) {
-  start(["ADMIN_NAME={admin}", "ADMIN_PASSWORD={password else "{admin}-password-1"}"])
-}
 
 fn can_sign_in(name: Str) -> Bool { try_sign_in(name, "{name}-password-1").status() == 303 }
 

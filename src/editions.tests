@@ -1,38 +1,19 @@
 // An ordinance's page and its sheet, in each of its editions.
 import keys { FakeKeys }
-import sql
 import tasks
 import server/db { Schema }
 import server/scenarios { Reply, TestClient, anonymous }
 import ./database
-import ./main {
-  add_clerk, ask_for_review, between, calculate, old_schedules, press_publish, publish,
-  removal_path, signed_in, with_server, words,
+import ./helpers/fixtures { corrected, old_schedules }
+import ./helpers/pages { between, citation_in, runs_in, table_rows, words }
+import ./helpers/requests {
+  add_clerk, ask_for_review, calculate, correct, fines_in_sheet, press_publish, price_in, publish,
+  removal_path, signed_in, withdraw,
 }
-import ./public_pages { table_rows }
-import ./schedule_forms { correct, runs_in, withdraw }
+import ./helpers/server { with_server }
 
 with scenarios
 with Keys, KeyChecks = FakeKeys.with_keys([("DATABASE_URL", "".bytes)])
-
-// $50 from January and $750 from March. The second is corrected to $75, and the first withdrawn.
-pub const corrected: Sql = """
-  insert into ordinance (code, title) values ('8.04', 'Noise');
-  insert into entry (ordinance_id, number, replaces, effective_on, fine_cents, reason) values
-    (1, 1, null, '2027-01-01', 5000, null),
-    (1, 2, null, '2027-03-01', 75000, null),
-    (1, 3, 2, '2027-03-01', 7500, 'Typed 750 for 75'),
-    (1, 4, 1, null, null, 'Never passed')
-  """
-
-pub fn price_in(edition: Int) -> Reply {
-  anonymous().get("/ordinances/1?edition={edition}&days=2027-02-27+to+2027-03-03")
-}
-
-pub fn fines_in_sheet(query: Str) -> List<Text> {
-  sheet = anonymous().get("/ordinances/1/history.csv{query}")
-  sheet.body.lines()[1..].map(line => copy line.split(',').list()[3])
-}
 
 test "the page and the sheet list the edition that's asked for, or else the latest" {
   with_server([corrected], () => {
@@ -85,11 +66,6 @@ test "an earlier edition says so at the top, and its calculator and download sta
     expect not clerk.get("/ordinances/1").body.contains("edition=")
     expect not clerk.get("/ordinances/1").body.contains("name='edition'")
   })
-}
-
-// The address that a price gives for citing it.
-pub fn citation_in(page: Reply) -> Text {
-  between(page.body, "use this\n<a href=\"", `"`)[0].replace("&amp;", "&")
 }
 
 test "a price links to the same days in its edition, and that link's price stays" {

@@ -1,4 +1,4 @@
-import ./helpers { date, schedule, span }
+import ./helpers/values { date, schedule, span }
 
 test "a day costs the lower of the fine and the cap" {
   expect schedule("2027-01-01", 5000).daily_cents() == 5000

@@ -1,5 +1,5 @@
 import time { Date }
-import ./helpers { schedule, span }
+import ./helpers/values { schedule, span }
 import ./history { Schedule }
 
 fn noise() -> History {

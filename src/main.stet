@@ -45,7 +45,7 @@ fn add_routes(edit router: http.Router<Text>) {
 
 // HOSTS lists the names that the server answers to, and DATABASE_URL names the database.
 // ADMIN_NAME and ADMIN_PASSWORD make an admin's account, the first time that the name is seen.
-fn main() {
+pub fn main() {
   // A new clerk has role 0, so the routes for staff are the admins' alone.
   claim before http.serve(config: served) { served.staff_role > 0 }
 

@@ -1,35 +1,21 @@
 // These tests run the real server beside an empty database, on a simulated network and clock.
 import error
-import html as html_text
 import keys { FakeKeys }
 import sql
 import tasks
 import server/db { Schema }
 import server/scenarios { Reply, TestClient, anonymous, as_user, wait }
 import server/test_db
+import ./helpers/fixtures { old_schedules }
+import ./helpers/pages { words }
+import ./helpers/requests {
+  add_clerk, ask_for_review, calculate, press_publish, publish, removal_path, signed_in,
+  try_sign_in,
+}
+import ./helpers/server { stored_schedules, with_server }
 
 with scenarios
-
-// The test database accepts any client, so its password is empty.
 with Keys, KeyChecks = FakeKeys.with_keys([("DATABASE_URL", "".bytes)])
-
-pub fn with_server(
-  inserts: [Sql] = [],
-  admin: Str = "admin",
-  migrated: [db.Step] = database.Migrations.steps,
-  scene: fn(),
-) {
-  (name, password) = ("ADMIN_NAME={admin}", "ADMIN_PASSWORD={admin}-password-1")
-  test_db.run(main, migrated, settings: [name, password], inserts: inserts, scene)
-}
-
-pub fn try_sign_in(name: Str, password: Str) -> Reply {
-  anonymous().post("/sign-in", "name={name}&password={password}", :form)
-}
-
-pub fn signed_in(name: Str) -> TestClient {
-  as_user(name).with_login(try_sign_in(name, "{name}-password-1"))
-}
 
 test "the front page says when there are no ordinances" {
   with_server(() => {
@@ -58,13 +44,6 @@ const noise: Sql = """
   insert into entry (ordinance_id, number, effective_on, fine_cents, cap_cents)
   values (1, 1, '2026-07-01', 10000, 7500), (1, 2, '2026-01-01', 5000, null)
   """
-
-// The words of a page, without its tags and with single spaces.
-pub fn words(page: Reply) -> Text { words_in(page.body) }
-
-pub fn words_in(html: Str) -> Text {
-  html.split('<').map(piece => piece.cut('>').1 else "").join(" ").words().list().join(" ")
-}
 
 test "an ordinance's page shows when each schedule is in force, newest first" {
   with_server([noise], () => {
@@ -108,13 +87,6 @@ test "the database refuses a gap in a record, or an entry that replaces nothing 
     expect test_db.rows("select number from entry").size == 3
   })
 }
-
-// What a build from before there was a record left, in the order that it was published.
-pub const old_schedules: Sql = """
-  insert into ordinance (code, title) values ('8.04', 'Noise'), ('8.08', 'Weeds');
-  insert into schedule (ordinance_id, effective_on, fine_cents, cap_cents)
-  values (1, '2027-05-01', 8000, null), (2, '2026-01-01', 900, 800), (1, '0027-03-01', 500, null)
-  """
 
 test "an older build's schedules become the first entries, and it can publish no more" {
   with_server([old_schedules], migrated: database.Migrations.steps[..11], () => {
@@ -258,15 +230,6 @@ test "a code or a title with nothing to see is refused" {
 
 // ## Publishing
 
-pub fn publish(clerk: TestClient, effective_on: Str, fine: Str, cap: Str = "") -> Reply {
-  body = "effective_on={effective_on}&fine={fine}&cap={cap}&step=publish"
-  clerk.post("/ordinances/1/schedules", body, :form)
-}
-
-pub fn stored_schedules() -> Int {
-  test_db.rows("select number from entry where effective_on is not null").size
-}
-
 test "a new schedule supersedes the one before it from its date" {
   with_server([noise], () => {
     clerk = signed_in("admin")
@@ -300,30 +263,6 @@ test "a review says when the new fine ends, if a later schedule is already publi
     review = ask_for_review(signed_in("admin"), "2026-03-01", "60")
     expect words(review).contains("From 2026-03-01 through 2026-06-30, each day will cost $60.00")
   })
-}
-
-// Sends a page's form as a browser does, with its hidden fields and then `rest`.
-pub fn submit_form(clerk: TestClient, page: Reply, rest: Str) -> Reply {
-  action = between(page.body, `<form method="post" action="`, `"`)[0]
-  fields = between(page.body, `<input type="hidden" `, ">").map(input => {
-    (name, value) = (between(input, `name="`, `"`)[0], between(input, `value="`, `"`)[0])
-    "{name}={html_text.unescape_attribute(value).percent_encode()}&"
-  })
-
-  clerk.post(action, "{fields.join("")}{rest}", :form)
-}
-
-pub fn press_publish(clerk: TestClient, review: Reply) -> Reply {
-  submit_form(clerk, review, "step=publish")
-}
-
-// Returns each part of `text` that follows a `start`, up to the next `end`.
-pub fn between(text: Str, start: Str, end: Str) -> List<Text> {
-  text.split_text(start).list()[1..].map(piece => copy piece.cut_text(end).0)
-}
-
-pub fn ask_for_review(clerk: TestClient, effective_on: Str, fine: Str) -> Reply {
-  clerk.post("/ordinances/1/schedules", "effective_on={effective_on}&fine={fine}", :form)
 }
 
 test "a review that another schedule has overtaken is shown again, and saves nothing" {
@@ -494,10 +433,6 @@ test "nobody but a signed-in clerk changes anything" {
 
 // ## The calculator
 
-pub fn calculate(typed: Str) -> Reply {
-  anonymous().get("/ordinances/1?days={typed.percent_encode()}")
-}
-
 test "the page breaks a total down by schedule, and counts a day once" {
   with_server([noise], () => {
     shown = words(calculate("2026-06-28 to 2026-07-02\r\n2026-07-01\r\n2026-02-01"))
@@ -629,17 +564,6 @@ test "a new password needs the old one, and ends the other sessions" {
     expect try_sign_in("admin", "admin-password-1").status() == 401
     expect try_sign_in("admin", "a-better-one").status() == 303
   })
-}
-
-pub fn add_clerk(name: Str, admin: Str = "admin") -> TestClient {
-  body = "name={name}&password={name}-password-1"
-  expect signed_in(admin).post("/clerks", body, :form).status() == 303
-  signed_in(name)
-}
-
-pub fn removal_path(name: Str) -> Text {
-  id = test_db.rows("select id from st_member where login_name = {name}")[0][0]
-  "/clerks/{id else panic("a member has an id")}/remove"
 }
 
 test "a clerk can publish until the admin removes them, and their schedules stay" {

@@ -7,41 +7,18 @@ import server/db { Db, Schema }
 import server/scenarios { Reply, TestClient, anonymous, kill, start }
 import server/test_db
 import ./database
-import ./main {
-  add_clerk, ask_for_review, press_publish, removal_path, signed_in, submit_form, with_server,
-  words,
+import ./helpers/fixtures { noize }
+import ./helpers/look_alikes { Codes, as_seen }
+import ./helpers/pages { table_rows, words }
+import ./helpers/requests {
+  add_clerk, ask_for_review, press_publish, removal_path, signed_in, submit_form,
 }
-import ./public_pages { table_rows }
-import ./record_pages { wait_until }
+import ./helpers/server { wait_until, with_server }
 
 with scenarios
 with Keys, KeyChecks = FakeKeys.with_keys([("DATABASE_URL", "".bytes)])
 
 // ## Codes
-
-// `seen` is what a reader makes of each piece, whatever its case.
-pub table Piece  | typed: Str | seen: Str {
-  one            | "1"        | "1"
-  raised_one     | "¹"        | "¹"
-  small          | "e"        | "e"
-  capital        | "E"        | "e"
-  accented       | "é"        | "é"
-  accented_large | "É"        | "é"
-  accent_apart   | "e\u{301}" | "é"
-  space          | " "        | " "
-  no_break_space | "\u{a0}"   | " "
-  thin_space     | "\u{2009}" | " "
-  zero_width     | "\u{200b}" | ""
-  soft_hyphen    | "\u{ad}"   | ""
-}
-
-pub type Code = List<Piece> where it.size <= 4
-pub type Codes = List<Code> where 1 <= it.size <= 12
-
-// A page shows a run of spaces as one, and none at either end.
-pub fn as_seen(code: Code) -> Text {
-  code.map(piece => piece.seen).join("").words().list().join(" ")
-}
 
 test "a code is saved if it can be seen, and told from every other" (codes: Codes, renames: Bool) {
   with_server(() => {
@@ -62,17 +39,6 @@ test "a code is saved if it can be seen, and told from every other" (codes: Code
 }
 
 // ## Renaming
-
-// Edition 2 has $50 from January, and $100 with a cap of $75 from March. Three entries follow it.
-pub const noize: Sql = """
-  insert into ordinance (code, title) values ('8.04', 'Noize'), ('9', 'Weeds');
-  insert into entry (ordinance_id, number, replaces, effective_on, fine_cents, cap_cents, reason) values
-    (1, 1, null, '2027-01-01', 5000, null, null),
-    (1, 2, null, '2027-03-01', 10000, 7500, null),
-    (1, 3, 2, '2027-03-01', 10000, 6000, 'A lower cap'),
-    (1, 4, 3, null, null, null, 'Never passed'),
-    (1, 5, null, '2027-04-01', 20000, null, null)
-  """
 
 const cited =
   "/ordinances/1?edition=2&days=2027-04-02,2027-02-27+to+2027-03-03,2027-01-10+to+2027-01-12"

@@ -1,4 +1,4 @@
-import ./helpers { schedule, span }
+import ./helpers/values { schedule, span }
 import ./history { Schedule }
 
 fn runs(before: [Schedule], after: [Schedule]) -> List<Run> {

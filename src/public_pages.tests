@@ -3,8 +3,9 @@
 // library for dates or money.
 import keys { FakeKeys }
 import server/scenarios { Reply, TestClient, anonymous }
-import ./editions { citation_in }
-import ./main { between, press_publish, signed_in, with_server, words, words_in }
+import ./helpers/pages { between, citation_in, table_rows, words }
+import ./helpers/requests { press_publish, signed_in }
+import ./helpers/server { with_server }
 
 with scenarios
 with Keys, KeyChecks = FakeKeys.with_keys([("DATABASE_URL", "".bytes)])
@@ -161,15 +162,6 @@ fn expected_sheet(fines: [Fine], id: Int) -> List<Text> {
 }
 
 // ## Comparing the site with it
-
-// The rows of the tables in some HTML, apart from their headings, with "|" between cells.
-pub fn table_rows(html: Str) -> List<Text> {
-  rows = between(html.replace("</th>", "</td>"), "<tr>", "</tr>")
-  rows.filter(row => row.contains("<td")).map(row => {
-    cells = row.split_text("</td>").list()
-    cells[..cells.size - 1].map(cell => words_in(cell)).join("|")
-  })
-}
 
 // What a visitor types: a range if the days differ, and then one of the separators.
 type Separator = line | comma | semicolon

@@ -1,4 +1,4 @@
-import ./helpers { schedule }
+import ./helpers/values { schedule }
 
 const usual = schedule("2027-01-01", 5000)
 const slip = schedule("2027-03-01", 75_000)

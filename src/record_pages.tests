@@ -1,18 +1,14 @@
 import keys { FakeKeys }
-import time
 import server/db { Schema }
 import server/scenarios { anonymous, wait }
 import ./database
-import ./editions { corrected }
-import ./main { add_clerk, old_schedules, publish, removal_path, signed_in, with_server, words }
-import ./public_pages { table_rows }
+import ./helpers/fixtures { corrected, old_schedules }
+import ./helpers/pages { table_rows, words }
+import ./helpers/requests { add_clerk, publish, removal_path, signed_in }
+import ./helpers/server { wait_until, with_server }
 
 with scenarios
 with Keys, KeyChecks = FakeKeys.with_keys([("DATABASE_URL", "".bytes)])
-
-pub fn wait_until(moment: Str) {
-  wait((time.parse(moment) else panic("a test names a real time")) - Clock.now())
-}
 
 test "anyone can read the record, newest first, and follow an entry to its edition" {
   with_server([corrected], () => {

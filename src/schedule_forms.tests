@@ -4,9 +4,12 @@ import sql
 import tasks
 import server/scenarios { Reply, TestClient, anonymous }
 import server/test_db
-import ./editions { corrected, fines_in_sheet, price_in }
-import ./main { ask_for_review, between, press_publish, publish, signed_in, with_server, words }
-import ./ordinance_forms { noize }
+import ./helpers/fixtures { corrected, noize }
+import ./helpers/pages { between, runs_in, words }
+import ./helpers/requests {
+  ask_for_review, correct, fines_in_sheet, press_publish, price_in, publish, signed_in, withdraw,
+}
+import ./helpers/server { stored_entries, with_server }
 
 with scenarios
 with Keys, KeyChecks = FakeKeys.with_keys([("DATABASE_URL", "".bytes)])
@@ -31,9 +34,6 @@ test "a date is reviewed and published just if it's from 1600 on" (date: TypedDa
   })
 }
 
-// What a review says about each run of days whose price changes.
-pub fn runs_in(review: Reply) -> List<Text> { between(review.body, "<li>", "</li>") }
-
 test "a new schedule's review says what its days will cost, and what they cost now" {
   with_server([noize], () => {
     clerk = signed_in("admin")
@@ -53,21 +53,6 @@ test "a new schedule's review says what its days will cost, and what they cost n
 }
 
 // ## Corrections
-
-pub fn correct(
-  clerk: TestClient,
-  number: Int,
-  effective_on: Str,
-  fine: Str,
-  cap: Str = "",
-  reason: Str = "A slip",
-  step: Str = "publish",
-) -> Reply {
-  body = "effective_on={effective_on}&fine={fine}&cap={cap}&reason={reason.percent_encode()}"
-  clerk.post("/ordinances/1/schedules/{number}/correct", "{body}&step={step}", :form)
-}
-
-pub fn stored_entries() -> Int { test_db.rows("select number from entry").size }
 
 test "a clerk gets Correct beside each schedule, and its form starts with the old values" {
   with_server([corrected], () => {
@@ -168,16 +153,6 @@ test "a reason can't run as markup or as a formula" {
 }
 
 // ## Withdrawals
-
-pub fn withdraw(
-  clerk: TestClient,
-  number: Int,
-  reason: Str = "A slip",
-  step: Str = "publish",
-) -> Reply {
-  body = "reason={reason.percent_encode()}&step={step}"
-  clerk.post("/ordinances/1/schedules/{number}/withdraw", body, :form)
-}
 
 test "a withdrawal leaves its days to the schedule before, and frees its date" {
   with_server([corrected], () => {

@@ -1,4 +1,4 @@
-import ./helpers { span }
+import ./helpers/values { span }
 
 test "entries are split by lines, commas and semicolons" {
   expect read(" 2024-02-29\r\n\r\n2027-03-01 To\u{a0}2027-03-14,2020-01-01;") == [

@@ -1,8 +1,8 @@
 // Short ways to write dates and schedules in tests.
 import time { Date }
-import ./days { Span }
-import ./history { Schedule }
-import ./money { Cents }
+import ../days { Span }
+import ../history { Schedule }
+import ../money { Cents }
 
 pub fn date(text: Str) -> Date { Date.parse(text) else panic("a test names a real date") }
 
