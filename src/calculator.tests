@@ -4,6 +4,7 @@ import sql
 import tasks
 import time { Date }
 import server/scenarios { Reply, anonymous }
+import ./helpers/fixtures { two_schedules }
 import ./helpers/pages { between, citation_in, table_rows, words }
 import ./helpers/requests { calculate, correct, publish, signed_in, withdraw }
 import ./helpers/server { with_server }
@@ -13,20 +14,13 @@ import ./history { History, Schedule }
 with scenarios
 with Keys, KeyChecks = FakeKeys.with_keys([("DATABASE_URL", "".bytes)])
 
-// $50 from January, and $100 with a cap of $75 from March.
-const noise: Sql = """
-  insert into ordinance (code, title) values ('8.04', 'Noise');
-  insert into entry (ordinance_id, number, effective_on, fine_cents, cap_cents)
-  values (1, 1, '2027-01-01', 5000, null), (1, 2, '2027-03-01', 10000, 7500)
-  """
-
 // The table's rows, and then its total.
 fn items_in(page: Reply) -> List<Text> {
   table_rows(page.body.cut_text("<h3>By date or range</h3>").1 else "")
 }
 
 test "a day that's typed again is charged in its first row, and the link keeps every row" {
-  with_server([noise], () => {
+  with_server([two_schedules], () => {
     page = calculate("2027-03-01 to 2027-03-02\n2027-02-27 to 2027-03-03\n2027-03-01;2027-03-01")
     expect items_in(page) == [
       "1|2027-03-01 to 2027-03-02|2|$150.00",
@@ -41,7 +35,7 @@ test "a day that's typed again is charged in its first row, and the link keeps e
 }
 
 test "a row's days before the first schedule are reported, and never counted as zero" {
-  with_server([noise], () => {
+  with_server([two_schedules], () => {
     expect items_in(calculate("2026-12-31, 2026-12-30 to 2027-01-01, 2026-12-31 to 2027-01-01"))
       == [
         "1|2026-12-31|1|not priced",
@@ -121,7 +115,7 @@ fn publish_a_fine_of_zero() {
 }
 
 test "each citation has its own amount, in the order typed and in the page's edition" {
-  with_server([noise], () => {
+  with_server([two_schedules], () => {
     kept = price_three_citations()
     price_days_that_follow_each_other()
     price_one_range()
@@ -163,7 +157,7 @@ fn Tab.expect_price(self, edition: Int, total: Str) {
 }
 
 test "calculating the same days again gives the present price, or says that there's a later one" {
-  with_server([noise], () => {
+  with_server([two_schedules], () => {
     clerk = signed_in("admin")
     var officer = Tab("/ordinances/1"), reader = Tab("/ordinances/1?edition=2")
     officer.press_calculate(citations)
@@ -212,7 +206,7 @@ test "Calculate always gives what its address gives afresh, and lands on the cal
   opens_on: Typing?,
   turns: Turns,
 ) {
-  with_server([noise], () => {
+  with_server([two_schedules], () => {
     clerk = signed_in("admin")
     path = if names_an_edition { "/ordinances/1?edition=2&" } else { "/ordinances/1?" }
     var tab = Tab("{path}{opens_on.map(typing => "days={typing.text.percent_encode()}") else ""}")

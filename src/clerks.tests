@@ -2,22 +2,19 @@
 import keys { FakeKeys }
 import sql
 import tasks
-import server/db { Schema }
 import server/scenarios { Reply, TestClient, as_user, checkpoint, move_clock, start, wait }
 import server/test_db
-import ./database
+import ./helpers/fixtures { no_schedules }
 import ./helpers/look_alikes { Code, Codes, as_seen }
 import ./helpers/pages { between, words }
 import ./helpers/requests {
   add_clerk, ask_for_review, calculate, press_publish, publish, removal_path, signed_in,
   try_sign_in,
 }
-import ./helpers/server { restart_with, stored_schedules, with_server }
+import ./helpers/server { before_admin_ranks, restart_with, run_sql, stored_schedules, with_server }
 
 with scenarios
 with Keys, KeyChecks = FakeKeys.with_keys([("DATABASE_URL", "".bytes)])
-
-const ordinance: Sql = "insert into ordinance (code, title) values ('8.04', 'Noise')"
 
 fn can_sign_in(name: Str) -> Bool { try_sign_in(name, "{name}-password-1").status() == 303 }
 
@@ -40,7 +37,7 @@ fn removable_by(admin: TestClient) -> List<Text> {
 }
 
 test "a new admin removes the old one, who then stays out" {
-  with_server([ordinance], "first", () => {
+  with_server([no_schedules], "first", () => {
     (first, ann) = (signed_in("first"), add_clerk("ann", "first"))
     expect publish(first, "2027-03-01", "50").status() == 303
     restart_with("second")
@@ -78,13 +75,9 @@ const old_members: Sql = """
   """
 
 test "admins whom an older build added are in the order that they came" {
-  with_server([old_members], "bea", database.Migrations.steps[..10], () => {
+  with_server([old_members], "bea", migrated: before_admin_ranks, () => {
     // Only a hash from this run can match, so they all get bea's.
-    with db.Pool = db.new_pool(), db.Db = test_db.of_scene() {
-      _ = db.execute(
-        "update st_member set stamp = (select stamp from st_member where name = 'bea')"
-      )
-    }
+    run_sql("update st_member set stamp = (select stamp from st_member where name = 'bea')")
 
     [zed, amy, max, ann] = ["zed", "amy", "max", "ann"].map(name => {
       as_user(name).with_login(try_sign_in(name, "bea-password-1"))
@@ -101,7 +94,7 @@ test "admins whom an older build added are in the order that they came" {
 }
 
 test "someone who has been removed changes nothing, by any form" {
-  with_server([ordinance], "first", () => {
+  with_server([no_schedules], "first", () => {
     (first, _) = (signed_in("first"), add_clerk("ann", "first"))
     expect publish(first, "2026-01-01", "50").status() == 303
     restart_with("second")
@@ -140,7 +133,7 @@ test "someone who has been removed changes nothing, by any form" {
 }
 
 test "a post that races its sender's removal is never saved after it" {
-  with_server([ordinance], "first", () => {
+  with_server([no_schedules], "first", () => {
     first = signed_in("first")
     restart_with("second")
     (second, path) = (signed_in("second"), each("/ordinances/1/schedules", "/clerks"))
@@ -270,14 +263,12 @@ test "a name in the settings that looks like a clerk's adds nobody while that cl
 
 test "clerks whose names already look alike can still sign in" {
   with_server(() => {
-    with db.Pool = db.new_pool(), db.Db = test_db.of_scene() {
-      _ = db.execute("""
-        insert into st_member (id, name, login_name, role, stamp)
-        select twin.id, twin.name, lower(twin.name), 0, stamp from st_member, (values
-          ('m0668000000000001aaaaaaaaaaaaaaaa', 'Ann Lee'),
-          ('m0668000000000002aaaaaaaaaaaaaaaa', 'Ann  Lee')) twin (id, name)
-        """)
-    }
+    run_sql("""
+      insert into st_member (id, name, login_name, role, stamp)
+      select twin.id, twin.name, lower(twin.name), 0, stamp from st_member, (values
+        ('m0668000000000001aaaaaaaaaaaaaaaa', 'Ann Lee'),
+        ('m0668000000000002aaaaaaaaaaaaaaaa', 'Ann  Lee')) twin (id, name)
+      """)
 
     restart_with("admin")
     expect try_sign_in(each("Ann+Lee", "Ann++Lee"), "admin-password-1").status() == 303
@@ -394,7 +385,7 @@ fn Town.check(self) {
 }
 
 fn compare_with_model(steps: [Step]) {
-  with_server([ordinance], "first", () => {
+  with_server([no_schedules], "first", () => {
     var town = Town { accounts: [Account(:first, true)], named: [:first] }
     for step in steps {
       town.take_step(step)

@@ -1,16 +1,14 @@
 // An ordinance's page and its sheet, in each of its editions.
 import keys { FakeKeys }
 import tasks
-import server/db { Schema }
 import server/scenarios { Reply, TestClient, anonymous }
-import ./database
 import ./helpers/fixtures { corrected, old_schedules }
 import ./helpers/pages { between, citation_in, runs_in, table_rows, words }
 import ./helpers/requests {
   add_clerk, ask_for_review, calculate, correct, fines_in_sheet, press_publish, price_in, publish,
   removal_path, signed_in, withdraw,
 }
-import ./helpers/server { with_server }
+import ./helpers/server { before_the_record, with_server }
 
 with scenarios
 with Keys, KeyChecks = FakeKeys.with_keys([("DATABASE_URL", "".bytes)])
@@ -238,7 +236,7 @@ test "mistakes are put right, and a price that was cited stays" {
 }
 
 test "a half-typed year from before there was a record can be corrected" {
-  with_server([old_schedules], migrated: database.Migrations.steps[..11], () => {
+  with_server([old_schedules], migrated: before_the_record, () => {
     clerk = signed_in("admin")
     expect record_rows(clerk) == [
       "2 Edition 2|not recorded|Publishing||$5.00 a day from 0027-03-01||not recorded",

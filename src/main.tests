@@ -3,16 +3,15 @@ import error
 import keys { FakeKeys }
 import sql
 import tasks
-import server/db { Schema }
 import server/scenarios { Reply, TestClient, anonymous, as_user, wait }
 import server/test_db
-import ./helpers/fixtures { old_schedules }
+import ./helpers/fixtures { backdated, no_schedules, old_schedules, one_schedule }
 import ./helpers/pages { words }
 import ./helpers/requests {
   add_clerk, ask_for_review, calculate, press_publish, publish, removal_path, signed_in,
   try_sign_in,
 }
-import ./helpers/server { stored_schedules, with_server }
+import ./helpers/server { before_the_record, run_sql, stored_schedules, with_server }
 
 with scenarios
 with Keys, KeyChecks = FakeKeys.with_keys([("DATABASE_URL", "".bytes)])
@@ -38,15 +37,8 @@ test "an unknown path gets a page" {
 
 // ## Histories
 
-// Ordinance 1, whose schedules were entered out of order.
-const noise: Sql = """
-  insert into ordinance (code, title) values ('8.04', 'Noise');
-  insert into entry (ordinance_id, number, effective_on, fine_cents, cap_cents)
-  values (1, 1, '2026-07-01', 10000, 7500), (1, 2, '2026-01-01', 5000, null)
-  """
-
 test "an ordinance's page shows when each schedule is in force, newest first" {
-  with_server([noise], () => {
+  with_server([backdated], () => {
     expect anonymous().get("/").contains("/ordinances/1")
     expect words(anonymous().get("/ordinances/1")).contains(
       "2026-07-01 until superseded $100.00 $75.00 $75.00 2026-01-01 2026-06-30 $50.00 no cap $50.00"
@@ -56,30 +48,26 @@ test "an ordinance's page shows when each schedule is in force, newest first" {
 }
 
 test "the database refuses to edit, remove or overlap a schedule" {
-  with_server([noise], () => {
+  with_server([backdated], () => {
     before = test_db.rows("select * from entry order by number")
-    with db.Pool = db.new_pool(), Db = test_db.of_scene() {
-      expect db.execute("update entry set fine_cents = 1") fails error.Error { status: 500, .. }
-      expect db.execute("delete from entry") fails error.Error { status: 500, .. }
-      expect db.execute(
-        "insert into entry (ordinance_id, number, effective_on, fine_cents) values (1, 3, '2026-01-01', 1)"
-      ) fails error.Error { status: 409, .. }
-    }
+    expect run_sql("update entry set fine_cents = 1") fails error.Error { status: 500, .. }
+    expect run_sql("delete from entry") fails error.Error { status: 500, .. }
+    expect run_sql(
+      "insert into entry (ordinance_id, number, effective_on, fine_cents) values (1, 3, '2026-01-01', 1)"
+    ) fails error.Error { status: 409, .. }
 
     expect test_db.rows("select * from entry order by number") == before
   })
 }
 
 fn insert_withdrawal(number: Int, replaces: Int) {
-  with db.Pool = db.new_pool(), Db = test_db.of_scene() {
-    _ = db.execute(
-      "insert into entry (ordinance_id, number, replaces, reason) values (1, {number}, {replaces}, 'x')"
-    )
-  }
+  run_sql(
+    "insert into entry (ordinance_id, number, replaces, reason) values (1, {number}, {replaces}, 'x')"
+  )
 }
 
 test "the database refuses a gap in a record, or an entry that replaces nothing that stands" {
-  with_server([noise], () => {
+  with_server([backdated], () => {
     insert_withdrawal(3, replaces: 1)
     expect insert_withdrawal(5, replaces: 2) fails error.Error { status: 500, .. }
     expect insert_withdrawal(4, replaces: 3) fails error.Error { status: 500, .. }
@@ -89,7 +77,7 @@ test "the database refuses a gap in a record, or an entry that replaces nothing 
 }
 
 test "an older build's schedules become the first entries, and it can publish no more" {
-  with_server([old_schedules], migrated: database.Migrations.steps[..11], () => {
+  with_server([old_schedules], migrated: before_the_record, () => {
     expect publish(signed_in("admin"), "2027-06-01", "1").status() == 303
     expect test_db.rows("""
       select concat_ws(' ', ordinance_id, number, effective_on, fine_cents, cap_cents, clerk_name)
@@ -102,33 +90,27 @@ test "an older build's schedules become the first entries, and it can publish no
         ["2 1 2026-01-01 900 800"],
       ]
 
-    with db.Pool = db.new_pool(), Db = test_db.of_scene() {
-      expect db.execute(
-        "insert into schedule (ordinance_id, effective_on, fine_cents) values (1, '2028-01-01', 1)"
-      ) fails error.Error { status: 500, .. }
-      expect db.execute("update schedule set fine_cents = 1") fails error.Error { status: 500, .. }
-      expect db.execute("delete from schedule") fails error.Error { status: 500, .. }
-    }
+    expect run_sql(
+      "insert into schedule (ordinance_id, effective_on, fine_cents) values (1, '2028-01-01', 1)"
+    ) fails error.Error { status: 500, .. }
+    expect run_sql("update schedule set fine_cents = 1") fails error.Error { status: 500, .. }
+    expect run_sql("delete from schedule") fails error.Error { status: 500, .. }
   })
 }
 
 test "the database refuses to remove an ordinance, even one with no schedule" {
-  with_server(["insert into ordinance (code, title) values ('8.04', 'Noise')"], () => {
-    with db.Pool = db.new_pool(), Db = test_db.of_scene() {
-      expect db.execute("delete from ordinance") fails error.Error { status: 500, .. }
-    }
+  with_server([no_schedules], () => {
+    expect run_sql("delete from ordinance") fails error.Error { status: 500, .. }
 
     expect anonymous().get("/ordinances/1").contains("8.04 Noise")
   })
 }
 
 test "the database refuses to empty any table" {
-  with_server([noise], () => {
-    with db.Pool = db.new_pool(), Db = test_db.of_scene() {
-      expect db.execute("truncate schedule") fails error.Error { status: 500, .. }
-      expect db.execute("truncate entry") fails error.Error { status: 500, .. }
-      expect db.execute("truncate ordinance cascade") fails error.Error { status: 500, .. }
-    }
+  with_server([backdated], () => {
+    expect run_sql("truncate schedule") fails error.Error { status: 500, .. }
+    expect run_sql("truncate entry") fails error.Error { status: 500, .. }
+    expect run_sql("truncate ordinance cascade") fails error.Error { status: 500, .. }
 
     expect stored_schedules() == 2
   })
@@ -137,7 +119,7 @@ test "the database refuses to empty any table" {
 // ## Ordinances
 
 test "a clerk adds an ordinance, and corrects its name without touching its schedules" {
-  with_server([noise], () => {
+  with_server([backdated], () => {
     clerk = signed_in("admin")
     expect clerk.get("/").contains("/ordinances/new")
     expect not anonymous().get("/").contains("/ordinances/new")
@@ -153,7 +135,7 @@ test "a clerk adds an ordinance, and corrects its name without touching its sche
 }
 
 test "a number in a code is listed by its value, even if zeros come before it" {
-  with_server([noise], () => {
+  with_server([backdated], () => {
     clerk = signed_in("admin")
     for code in ["2024-12", "8.5", "2024-007"] {
       expect clerk.post("/ordinances", "code={code}&title=T", :form).status() == 303
@@ -187,7 +169,7 @@ test "the longest code and title are accepted, counted in characters" {
 }
 
 test "two ordinances never share a code, even if they're added at once" {
-  with_server([noise], () => {
+  with_server([backdated], () => {
     (clerk, codes) = (signed_in("admin"), ["A-1", "a-1"])
     replies = tasks.map_index(2, i => clerk.post("/ordinances", "code={codes[i]}&title=T", :form))
     expect replies.map(reply => reply.status()).sorted() == [303, 409]
@@ -197,7 +179,7 @@ test "two ordinances never share a code, even if they're added at once" {
 }
 
 test "a code that looks just like another ordinance's is refused" {
-  with_server([noise], () => {
+  with_server([backdated], () => {
     clerk = signed_in("admin")
     expect clerk.post("/ordinances", "code=Sec.+9&title=Weeds", :form).status() == 303
     for code in ["Sec.\u{a0}9", "Sec.  9", "Sec. 9\u{200b}"] {
@@ -231,7 +213,7 @@ test "a code or a title with nothing to see is refused" {
 // ## Publishing
 
 test "a new schedule supersedes the one before it from its date" {
-  with_server([noise], () => {
+  with_server([backdated], () => {
     clerk = signed_in("admin")
     expect clerk.get("/ordinances/1/schedules/new").status() == 200
     expect publish(clerk, "2027-01-01", "120.5", "200").header("location") == "/ordinances/1"
@@ -241,7 +223,7 @@ test "a new schedule supersedes the one before it from its date" {
 }
 
 test "a review shows the history as it will be, and saves nothing" {
-  with_server([noise], () => {
+  with_server([backdated], () => {
     (clerk, path) = (signed_in("admin"), "/ordinances/1/schedules")
     body = "effective_on=2026-03-01&fine=90&cap=60"
     review = clerk.post(path, body, :form)
@@ -259,14 +241,14 @@ test "a review shows the history as it will be, and saves nothing" {
 }
 
 test "a review says when the new fine ends, if a later schedule is already published" {
-  with_server([noise], () => {
+  with_server([backdated], () => {
     review = ask_for_review(signed_in("admin"), "2026-03-01", "60")
     expect words(review).contains("From 2026-03-01 through 2026-06-30, each day will cost $60.00")
   })
 }
 
 test "a review that another schedule has overtaken is shown again, and saves nothing" {
-  with_server([noise], () => {
+  with_server([backdated], () => {
     (ann, bo) = (add_clerk("ann"), add_clerk("bo"))
     first = ask_for_review(ann, "2027-01-01", "1")
     expect words(first).contains("2027-01-01 until superseded $1.00")
@@ -286,7 +268,7 @@ test "a review that another schedule has overtaken is shown again, and saves not
 }
 
 test "of the reviews of one history that are published at once, one is saved" {
-  with_server([noise], () => {
+  with_server([backdated], () => {
     clerks = [add_clerk("ann"), add_clerk("bo"), signed_in("admin")]
     reviews = List.filled_by(3, i => ask_for_review(clerks[i], "2027-01-0{i + 1}", "1"))
     statuses = simulate(only: [], () => {
@@ -301,7 +283,7 @@ test "of the reviews of one history that are published at once, one is saved" {
 }
 
 test "a schedule that's dated far ahead doesn't block earlier ones" {
-  with_server([noise], () => {
+  with_server([backdated], () => {
     clerk = signed_in("admin")
     for date in ["9999-12-31", "2027-01-01", "1600-01-01"] {
       expect publish(clerk, date, "1").status() == 303
@@ -313,7 +295,7 @@ test "a schedule that's dated far ahead doesn't block earlier ones" {
 }
 
 test "a bad schedule is refused, and so is a second one for a date" {
-  with_server([noise], () => {
+  with_server([backdated], () => {
     clerk = signed_in("admin")
     expect publish(clerk, "2027-02-29", "1").contains("Enter the effective date")
     expect publish(clerk, "0000-01-01", "1").contains("Enter the effective date")
@@ -328,14 +310,8 @@ test "a bad schedule is refused, and so is a second one for a date" {
   })
 }
 
-// Ordinance 1, with only $75 from 2026-07-01.
-const weeds: Sql = """
-  insert into ordinance (code, title) values ('8.08', 'Weeds');
-  insert into entry (ordinance_id, number, effective_on, fine_cents) values (1, 1, '2026-07-01', 7500)
-  """
-
 test "a date before 1600 is refused, and the form keeps what was typed" {
-  with_server([weeds], () => {
+  with_server([one_schedule], () => {
     clerk = signed_in("admin")
     for date in ["0027-03-01", "1599-12-31"] {
       for reply in [ask_for_review(clerk, date, "500"), publish(clerk, date, "500")] {
@@ -370,7 +346,7 @@ test "a schedule from before 1600 that's already stored is shown, and prices day
 }
 
 test "an amount with more than two digits after its point is refused, as one with a comma is" {
-  with_server([weeds], () => {
+  with_server([one_schedule], () => {
     clerk = signed_in("admin")
     for fine in ["1,500", "1.500", "10.000"] {
       for reply in [ask_for_review(clerk, "2027-01-01", fine), publish(clerk, "2027-01-01", fine)] {
@@ -391,7 +367,7 @@ test "an amount with more than two digits after its point is refused, as one wit
 }
 
 test "when schedules are published at once, each date gets exactly one" {
-  with_server([noise], () => {
+  with_server([backdated], () => {
     (clerk, dates) = (signed_in("admin"), ["2027-01-01", "2027-02-01"])
     statuses = tasks.map_index(4, i => publish(clerk, dates[i % 2], "{i}").status())
     expect statuses.sorted() == [303, 303, 409, 409] and stored_schedules() == 4
@@ -399,7 +375,7 @@ test "when schedules are published at once, each date gets exactly one" {
 }
 
 test "a form that's sent again after a fault publishes once" {
-  with_server([noise], () => {
+  with_server([backdated], () => {
     clerk = signed_in("admin")
     first = simulate(only: [:lost_reply], () => publish(clerk, "2027-01-01", "1"))
     was_saved = stored_schedules() == 3
@@ -410,7 +386,7 @@ test "a form that's sent again after a fault publishes once" {
 }
 
 test "nobody but a signed-in clerk changes anything" {
-  with_server([noise], () => {
+  with_server([backdated], () => {
     var browser = anonymous().with_cookies()
     _ = browser.post("/sign-in", "name=admin&password=admin-password-1")
     expect browser.get("/account").contains("Sign out")
@@ -434,7 +410,7 @@ test "nobody but a signed-in clerk changes anything" {
 // ## The calculator
 
 test "the page breaks a total down by schedule, and counts a day once" {
-  with_server([noise], () => {
+  with_server([backdated], () => {
     shown = words(calculate("2026-06-28 to 2026-07-02\r\n2026-07-01\r\n2026-02-01"))
     expect shown.contains("2026-01-01 2026-02-01, 2026-06-28 to 2026-06-30 4 $50.00 $200.00")
     expect shown.contains("2026-07-01 to 2026-07-02 2 $75.00 capped from $100.00 $150.00")
@@ -443,7 +419,7 @@ test "the page breaks a total down by schedule, and counts a day once" {
 }
 
 test "the page reports days before the first schedule, and never totals them as zero" {
-  with_server([noise], () => {
+  with_server([backdated], () => {
     partly = words(calculate("2025-12-30 to 2026-01-01"))
     expect partly.contains(
       "Not priced: 2 days. No schedule was in force on 2025-12-30 to 2025-12-31."
@@ -457,7 +433,7 @@ test "the page reports days before the first schedule, and never totals them as 
 }
 
 test "a bad entry is named, and nothing is priced" {
-  with_server([noise], () => {
+  with_server([backdated], () => {
     reply = calculate("2026-02-01\n</textarea><b>")
     expect reply.status() == 400 and reply.body.contains("“&lt;/textarea&gt;&lt;b&gt;”")
     expect not reply.body.contains("<b>") and not reply.contains("Total")
@@ -466,14 +442,14 @@ test "a bad entry is named, and nothing is priced" {
 }
 
 test "a list of days that's too long for an address is refused, with advice" {
-  with_server([noise], () => {
+  with_server([backdated], () => {
     reply = calculate("2026-02-01\r\n".repeat(2100))
     expect reply.status() == 414 and reply.contains("as a range")
   })
 }
 
 test "publishing a schedule changes totals from its date, and none before" {
-  with_server([noise], () => {
+  with_server([backdated], () => {
     (earlier, across) = ("2025-12-01 to 2026-12-31", "2026-12-31 to 2027-01-01")
     total = "Total for the priced days only 365 $22,850.00"
     expect words(calculate(earlier)).ends_with(total)
@@ -487,7 +463,7 @@ test "publishing a schedule changes totals from its date, and none before" {
 // ## The sheet
 
 test "anyone can download a history as a sheet" {
-  with_server([noise], () => {
+  with_server([backdated], () => {
     expect anonymous().get("/ordinances/1").contains("/ordinances/1/history.csv")
     sheet = anonymous().get("/ordinances/1/history.csv")
     expect sheet.header("content-disposition").contains("ordinance-8.04.csv")
@@ -502,7 +478,7 @@ test "anyone can download a history as a sheet" {
 }
 
 test "an odd name can't run as a formula, or break the download" {
-  with_server([noise], () => {
+  with_server([backdated], () => {
     code = `=1+1 "§/..\`.percent_encode()
     expect signed_in("admin").post("/ordinances/1", "code={code}&title=T", :form).status() == 303
     sheet = anonymous().get("/ordinances/1/history.csv")
@@ -567,7 +543,7 @@ test "a new password needs the old one, and ends the other sessions" {
 }
 
 test "a clerk can publish until the admin removes them, and their schedules stay" {
-  with_server([noise], () => {
+  with_server([backdated], () => {
     (ann, admin) = (add_clerk("ann"), signed_in("admin"))
     expect publish(ann, "2027-01-01", "1").status() == 303
     expect admin.get("/clerks").contains(removal_path("ann"))

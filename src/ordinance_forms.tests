@@ -3,17 +3,14 @@ import error
 import keys { FakeKeys }
 import sql
 import tasks
-import server/db { Db, Schema }
 import server/scenarios { Reply, TestClient, anonymous, kill, start }
-import server/test_db
-import ./database
-import ./helpers/fixtures { noize }
+import ./helpers/fixtures { misspelled }
 import ./helpers/look_alikes { Codes, as_seen }
 import ./helpers/pages { table_rows, words }
 import ./helpers/requests {
   add_clerk, ask_for_review, press_publish, removal_path, signed_in, submit_form,
 }
-import ./helpers/server { wait_until, with_server }
+import ./helpers/server { before_renamings, run_sql, wait_until, with_server }
 
 with scenarios
 with Keys, KeyChecks = FakeKeys.with_keys([("DATABASE_URL", "".bytes)])
@@ -72,7 +69,7 @@ fn renamings(reader: TestClient, id: Int = 1) -> List<Text> {
 }
 
 test "a form that another renaming has overtaken saves nothing, and works when it's saved again" {
-  with_server([noize], () => {
+  with_server([misspelled], () => {
     (ann, bob) = (add_clerk("ann"), add_clerk("bob"))
     (hers, his) = (open_form(ann), open_form(bob))
     for _ in 0..2 { expect save_form(ann, hers, "8.04", "Noise").status() == 303 }
@@ -89,7 +86,7 @@ test "a form that another renaming has overtaken saves nothing, and works when i
 }
 
 test "the record lists each renaming, and only a signed-in clerk sees who made it" {
-  with_server([noize], () => {
+  with_server([misspelled], () => {
     (ann, bob, admin) = (add_clerk("ann"), add_clerk("bob"), signed_in("admin"))
     expect rename_by_script(ann, "8.04", "Noise").status() == 303
     expect rename_by_script(bob, "8.05", "Noise").status() == 303
@@ -117,7 +114,7 @@ test "the record lists each renaming, and only a signed-in clerk sees who made i
 }
 
 test "a renaming has its time and overtakes no review, on a database from before there were any" {
-  with_server([noize], migrated: database.Migrations.steps[..18], () => {
+  with_server([misspelled], migrated: before_renamings, () => {
     clerk = signed_in("admin")
     expect not clerk.get("/ordinances/1/record").contains("Renamings")
     review = ask_for_review(clerk, "2028-01-01", "1")
@@ -137,25 +134,20 @@ test "saving the name that it has succeeds, even if an older build let in a code
 }
 
 test "the database refuses to edit or remove a renaming, or to rename without one" {
-  with_server([noize], () => {
+  with_server([misspelled], () => {
     expect rename_by_script(signed_in("admin"), "8.04", "Noise").status() == 303
-    with db.Pool = db.new_pool(), Db = test_db.of_scene() {
-      expect db.execute("update renaming set old_title = 'Din'") fails error.Error {
-        status: 500,
-        ..,
-      }
+    expect run_sql("update renaming set old_title = 'Din'") fails error.Error { status: 500, .. }
 
-      expect db.execute("delete from renaming") fails error.Error { status: 500, .. }
-      expect db.execute("truncate renaming") fails error.Error { status: 500, .. }
-      expect db.execute("update ordinance set title = 'Noize' where id = 1") fails error.Error {
-        status: 500,
-        ..,
-      }
+    expect run_sql("delete from renaming") fails error.Error { status: 500, .. }
+    expect run_sql("truncate renaming") fails error.Error { status: 500, .. }
+    expect run_sql("update ordinance set title = 'Noize' where id = 1") fails error.Error {
+      status: 500,
+      ..,
+    }
 
-      expect db.execute("update ordinance set code = '10' where id = 2") fails error.Error {
-        status: 500,
-        ..,
-      }
+    expect run_sql("update ordinance set code = '10' where id = 2") fails error.Error {
+      status: 500,
+      ..,
     }
 
     expect renamings(anonymous()) == ["8.04 Noize|8.04 Noise"]
@@ -244,7 +236,7 @@ fn figures() -> List<Text> {
 }
 
 fn compare_with_model(steps: [Step]) {
-  with_server([noize], () => {
+  with_server([misspelled], () => {
     before = figures()
     var town = Town { clerks: Who.all.map(who => add_clerk(who.name)) }
     town.begin_with("8.04 Noize", Name { code: :a, title: :noise })
@@ -278,7 +270,7 @@ test "a form stays overtaken after a bad entry, and after the old name is brough
 }
 
 test "of forms that are saved at once one wins, and scripts that post at once lose no renaming" {
-  with_server([noize], () => {
+  with_server([misspelled], () => {
     (clerk, by_form) = (signed_in("admin"), each(true, false))
     form = open_form(clerk)
     statuses = simulate(only: [], () => {

@@ -1,11 +1,9 @@
 import keys { FakeKeys }
-import server/db { Schema }
 import server/scenarios { anonymous, wait }
-import ./database
 import ./helpers/fixtures { corrected, old_schedules }
 import ./helpers/pages { table_rows, words }
 import ./helpers/requests { add_clerk, publish, removal_path, signed_in }
-import ./helpers/server { wait_until, with_server }
+import ./helpers/server { before_the_record, wait_until, with_server }
 
 with scenarios
 with Keys, KeyChecks = FakeKeys.with_keys([("DATABASE_URL", "".bytes)])
@@ -46,7 +44,7 @@ test "anyone can download the record as a sheet, oldest first" {
 }
 
 test "only a signed-in clerk sees who made an entry, even once that clerk has been removed" {
-  with_server([old_schedules], migrated: database.Migrations.steps[..11], () => {
+  with_server([old_schedules], migrated: before_the_record, () => {
     (zelda, bo) = (add_clerk("zelda"), add_clerk("bo"))
     wait_until("2027-03-01T13:05:09.600Z")
     expect publish(zelda, "2028-01-01", "9", "8").status() == 303

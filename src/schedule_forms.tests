@@ -1,10 +1,9 @@
 // What the forms take and refuse, and what their reviews say.
 import keys { FakeKeys }
-import sql
 import tasks
 import server/scenarios { Reply, TestClient, anonymous }
 import server/test_db
-import ./helpers/fixtures { corrected, noize }
+import ./helpers/fixtures { corrected, misspelled, no_schedules }
 import ./helpers/pages { between, runs_in, words }
 import ./helpers/requests {
   ask_for_review, correct, fines_in_sheet, press_publish, price_in, publish, signed_in, withdraw,
@@ -14,13 +13,11 @@ import ./helpers/server { stored_entries, with_server }
 with scenarios
 with Keys, KeyChecks = FakeKeys.with_keys([("DATABASE_URL", "".bytes)])
 
-const ordinance: Sql = "insert into ordinance (code, title) values ('8.04', 'Noise')"
-
 data TypedDate { year: Int, month: Int, day: Int }
   where 0 <= year <= 9999, 1 <= month <= 12, 1 <= day <= 28
 
 test "a date is reviewed and published just if it's from 1600 on" (date: TypedDate) {
-  with_server([ordinance], () => {
+  with_server([no_schedules], () => {
     clerk = signed_in("admin")
     typed = "{date.year.zero_pad(4)}-{date.month.zero_pad(2)}-{date.day.zero_pad(2)}"
     (review, published) = (ask_for_review(clerk, typed, "1"), publish(clerk, typed, "1"))
@@ -35,12 +32,11 @@ test "a date is reviewed and published just if it's from 1600 on" (date: TypedDa
 }
 
 test "a new schedule's review says what its days will cost, and what they cost now" {
-  with_server([noize], () => {
+  with_server([misspelled], () => {
     clerk = signed_in("admin")
-    backdated = ask_for_review(clerk, "2027-02-01", "500")
-    expect words(backdated)
-      .contains("From 2027-02-01 through 2027-03-31, each day will cost $500.00")
-    expect runs_in(backdated)
+    earlier = ask_for_review(clerk, "2027-02-01", "500")
+    expect words(earlier).contains("From 2027-02-01 through 2027-03-31, each day will cost $500.00")
+    expect runs_in(earlier)
       == ["On 2027-02-01 to 2027-03-31, the price of a day goes from $50.00 to $500.00."]
     expect runs_in(ask_for_review(clerk, "2026-12-01", "50"))
       == ["On 2026-12-01 to 2026-12-31, the price of a day goes from not priced to $50.00."]

@@ -9,6 +9,12 @@ import server/test_db
 import ../database
 import ../main
 
+// The migrations that older builds had run. Given one of these, `with_server` adds its rows to that
+// build's database, and the server then upgrades it.
+pub const before_admin_ranks: [db.Step] = database.Migrations.steps[..10]
+pub const before_the_record: [db.Step] = database.Migrations.steps[..11]
+pub const before_renamings: [db.Step] = database.Migrations.steps[..18]
+
 pub fn with_server(
   inserts: [Sql] = [],
   admin: Str = "admin",
@@ -25,6 +31,11 @@ pub fn restart_with(admin: Str, password: Str? = none) {
 
 pub fn wait_until(moment: Str) {
   wait((time.parse(moment) else panic("a test names a real time")) - Clock.now())
+}
+
+// Sends a statement straight to the database, as another program could.
+pub fn run_sql(statement: sql.Statement) {
+  with db.Pool = db.new_pool(), db.Db = test_db.of_scene() { _ = db.execute(statement) }
 }
 
 pub fn stored_schedules() -> Int {
