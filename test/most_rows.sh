@@ -1,38 +1,35 @@
 #!/bin/sh
 # Runs the built server on as many dates and ranges as an address has room for, and an ordinance
 # with thousands of schedules. They go straight into the database, since posting would take minutes.
-set -e
-command -v psql > /dev/null || { echo "psql isn't on the PATH" > "$SKIP_FILE"; exit 0; }
-"$PROGRAM" > server.log 2>&1 &
-server=$!
-trap 'kill $server' EXIT
+. "$(dirname "$0")/helpers.sh"
+skip_without_psql
+start_server
 
-get() { curl --silent --show-error --fail "$@"; }
-sql() { psql --quiet --no-align --tuples-only --set ON_ERROR_STOP=1 "$DATABASE_URL" --command "$1"; }
-has() { grep -qF "$2" "$1" || { echo "$1 doesn't have $2"; tail server.log; exit 1; }; }
 item_table() { sed -n '/By date or range/,/<\/table>/p' "$1"; }
 
 # check DAYS ROWS TOTAL prices the days in an earlier edition, and follows the link to cite.
 check() {
   get "$URL/ordinances/1?edition=3000&days=$1" > page.html
-  get "$URL$(grep -o '/ordinances/1?edition=3000&amp;days=[^"]*' page.html | sed 's/&amp;/\&/')" > cited.html
+  follow_citation page.html 3000 > cited.html
   item_table page.html > items.html
   [ "$(grep -c '<tr><td>' items.html)" -eq "$2" ]
   has items.html "Total</th><td class=\"amount\">$3<"
   item_table cited.html | cmp - items.html
 }
 
-get --retry 60 --retry-delay 1 --retry-connrefused "$URL/healthz" > /dev/null 2>&1
-
 # Each day from 2027-01-01 on has its own schedule of $10.
-sql "insert into ordinance (code, title) values ('1', 'Daily');
-  insert into entry (ordinance_id, number, effective_on, fine_cents)
-  select 1, number, date '2026-12-31' + number, 1000 from generate_series(1, 3001) number"
+sql <<END
+insert into ordinance (code, title) values ('1', 'Daily');
+insert into entry (ordinance_id, number, effective_on, fine_cents)
+select 1, number, date '2026-12-31' + number, 1000 from generate_series(1, 3001) number
+END
 
 # Prints every second day from 2027-01-01, latest first.
 dates() {
-  sql "select string_agg(to_char(date '2027-01-01' + 2 * at, 'YYYY-MM-DD'), ',' order by at desc)
-    from generate_series(0, $1 - 1) at"
+  sql <<END
+select string_agg(to_char(date '2027-01-01' + 2 * at, 'YYYY-MM-DD'), ',' order by at desc)
+from generate_series(0, $1 - 1) at
+END
 }
 
 # Prints one range many times. It has 4,000 days, and every schedule prices one of them.
@@ -43,12 +40,14 @@ check "$(ranges 1280)" 1280 '$40,000.00'
 check "$(dates 1500)$(ranges 620)" 2120 '$40,000.00'
 
 # With twice the schedules, eight callers at once each get their price every time.
-sql "insert into entry (ordinance_id, number, effective_on, fine_cents)
-  select 1, number, date '2026-12-31' + number, 1000 from generate_series(3002, 6001) number"
+sql <<END
+insert into entry (ordinance_id, number, effective_on, fine_cents)
+select 1, number, date '2026-12-31' + number, 1000 from generate_series(3002, 6001) number
+END
 address="$URL/ordinances/1?edition=6000&days=$(dates 2900)"
 get "$address" > page.html
 item_table page.html > items.html
 [ "$(grep -c '>$10.00<' items.html)" -eq 2900 ]
 has items.html 'Total</th><td class="amount">$29,000.00<'
 seq 320 | xargs -P 8 -n 1 sh -c 'curl --silent --show-error --fail "$0" | cmp - page.html' "$address" \
-  || { tail server.log; exit 1; }
+  || give_up "a caller didn't get that page"
