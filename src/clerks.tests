@@ -1,10 +1,12 @@
-// Who may remove whom, as admins follow one another on one database.
+// Adding and removing clerks, and who may remove whom as admins follow one another.
 import keys { FakeKeys }
 import sql
 import tasks
-import server/scenarios { Reply, TestClient, as_user, checkpoint, move_clock, start, wait }
+import server/scenarios {
+  Reply, TestClient, anonymous, as_user, checkpoint, move_clock, start, wait,
+}
 import server/test_db
-import ./helpers/fixtures { no_schedules }
+import ./helpers/fixtures { backdated, no_schedules }
 import ./helpers/look_alikes { Code, Codes, as_seen }
 import ./helpers/pages { between, words }
 import ./helpers/requests {
@@ -34,6 +36,39 @@ fn removable_by(admin: TestClient) -> List<Text> {
       name
     })
     .sorted()
+}
+
+test "a clerk can publish until an admin removes them, and their schedules stay" {
+  with_server([backdated], () => {
+    (ann, admin) = (add_clerk("ann"), signed_in("admin"))
+    expect publish(ann, "2027-01-01", "1").status() == 303
+    expect admin.get("/clerks").contains(removal_path("ann"))
+    expect admin.post(removal_path("ann"), "", :form).status() == 303
+    expect publish(ann, "2027-02-01", "1").status() == 401 and stored_schedules() == 3
+    expect try_sign_in("ann", "ann-password-1").status() == 401
+  })
+}
+
+test "only an admin manages clerks, and an admin can't remove themselves" {
+  with_server(() => {
+    (ann, _) = (add_clerk("ann"), add_clerk("bo"))
+    expect ann.get("/clerks").status() == 403 and not ann.get("/account").contains("/clerks")
+    expect ann.post(removal_path("bo"), "", :form).status() == 403
+    expect ann.post("/clerks", "name=cy&password=cy-password-1", :form).status() == 403
+    expect anonymous().post("/clerks", "name=cy&password=cy-password-1", :form).status() == 401
+    expect signed_in("admin").post(removal_path("admin"), "", :form).status() == 403
+  })
+}
+
+test "a bad name or a short password shows the form again" {
+  with_server(() => {
+    admin = signed_in("admin")
+    taken = admin.post("/clerks", "name=Admin&password=another-password", :form)
+    expect taken.status() == 409 and taken.contains("Another clerk has that name.")
+    expect admin.post("/clerks", "name=a/b&password=another-password", :form).contains("no slash")
+    short = admin.post("/clerks", "name=ann&password=short", :form)
+    expect short.status() == 400 and short.body.contains(`value="ann"`)
+  })
 }
 
 test "a new admin removes the old one, who then stays out" {

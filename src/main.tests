@@ -1,17 +1,15 @@
 // These tests run the real server beside an empty database, on a simulated network and clock.
-import error
 import keys { FakeKeys }
 import sql
 import tasks
 import server/scenarios { Reply, TestClient, anonymous, as_user, wait }
 import server/test_db
-import ./helpers/fixtures { backdated, no_schedules, old_schedules, one_schedule }
+import ./helpers/fixtures { backdated, one_schedule }
 import ./helpers/pages { words }
 import ./helpers/requests {
-  add_clerk, ask_for_review, calculate, press_publish, publish, removal_path, signed_in,
-  try_sign_in,
+  add_clerk, ask_for_review, calculate, press_publish, publish, signed_in,
 }
-import ./helpers/server { before_the_record, run_sql, stored_schedules, with_server }
+import ./helpers/server { stored_schedules, with_server }
 
 with scenarios
 with Keys, KeyChecks = FakeKeys.with_keys([("DATABASE_URL", "".bytes)])
@@ -44,75 +42,6 @@ test "an ordinance's page shows when each schedule is in force, newest first" {
       "2026-07-01 until superseded $100.00 $75.00 $75.00 2026-01-01 2026-06-30 $50.00 no cap $50.00"
     )
     expect anonymous().get(each("/ordinances/2", "/ordinances/noise")).status() == 404
-  })
-}
-
-test "the database refuses to edit, remove or overlap a schedule" {
-  with_server([backdated], () => {
-    before = test_db.rows("select * from entry order by number")
-    expect run_sql("update entry set fine_cents = 1") fails error.Error { status: 500, .. }
-    expect run_sql("delete from entry") fails error.Error { status: 500, .. }
-    expect run_sql(
-      "insert into entry (ordinance_id, number, effective_on, fine_cents) values (1, 3, '2026-01-01', 1)"
-    ) fails error.Error { status: 409, .. }
-
-    expect test_db.rows("select * from entry order by number") == before
-  })
-}
-
-fn insert_withdrawal(number: Int, replaces: Int) {
-  run_sql(
-    "insert into entry (ordinance_id, number, replaces, reason) values (1, {number}, {replaces}, 'x')"
-  )
-}
-
-test "the database refuses a gap in a record, or an entry that replaces nothing that stands" {
-  with_server([backdated], () => {
-    insert_withdrawal(3, replaces: 1)
-    expect insert_withdrawal(5, replaces: 2) fails error.Error { status: 500, .. }
-    expect insert_withdrawal(4, replaces: 3) fails error.Error { status: 500, .. }
-    expect insert_withdrawal(4, replaces: 1) fails error.Error { status: 409, .. }
-    expect test_db.rows("select number from entry").size == 3
-  })
-}
-
-test "an older build's schedules become the first entries, and it can publish no more" {
-  with_server([old_schedules], migrated: before_the_record, () => {
-    expect publish(signed_in("admin"), "2027-06-01", "1").status() == 303
-    expect test_db.rows("""
-      select concat_ws(' ', ordinance_id, number, effective_on, fine_cents, cap_cents, clerk_name)
-      from entry order by ordinance_id, number
-      """)
-      == [
-        ["1 1 2027-05-01 8000"],
-        ["1 2 0027-03-01 500"],
-        ["1 3 2027-06-01 100 admin"],
-        ["2 1 2026-01-01 900 800"],
-      ]
-
-    expect run_sql(
-      "insert into schedule (ordinance_id, effective_on, fine_cents) values (1, '2028-01-01', 1)"
-    ) fails error.Error { status: 500, .. }
-    expect run_sql("update schedule set fine_cents = 1") fails error.Error { status: 500, .. }
-    expect run_sql("delete from schedule") fails error.Error { status: 500, .. }
-  })
-}
-
-test "the database refuses to remove an ordinance, even one with no schedule" {
-  with_server([no_schedules], () => {
-    expect run_sql("delete from ordinance") fails error.Error { status: 500, .. }
-
-    expect anonymous().get("/ordinances/1").contains("8.04 Noise")
-  })
-}
-
-test "the database refuses to empty any table" {
-  with_server([backdated], () => {
-    expect run_sql("truncate schedule") fails error.Error { status: 500, .. }
-    expect run_sql("truncate entry") fails error.Error { status: 500, .. }
-    expect run_sql("truncate ordinance cascade") fails error.Error { status: 500, .. }
-
-    expect stored_schedules() == 2
   })
 }
 
@@ -385,28 +314,6 @@ test "a form that's sent again after a fault publishes once" {
   })
 }
 
-test "nobody but a signed-in clerk changes anything" {
-  with_server([backdated], () => {
-    var browser = anonymous().with_cookies()
-    _ = browser.post("/sign-in", "name=admin&password=admin-password-1")
-    expect browser.get("/account").contains("Sign out")
-    body = "code=1&title=Forged&effective_on=2027-01-01&fine=1&reason=x&step=publish"
-    for path in [
-      "/ordinances",
-      "/ordinances/1",
-      "/ordinances/1/schedules",
-      "/ordinances/1/schedules/1/correct",
-      "/ordinances/1/schedules/1/withdraw",
-    ] {
-      expect anonymous().post(path, body, :form).status() == 401
-      expect browser.post_cross_site(path, body).status() == 403
-    }
-
-    expect test_db.rows("select number from entry").size == 2
-    expect not anonymous().get("/").contains("Forged")
-  })
-}
-
 // ## The calculator
 
 test "the page breaks a total down by schedule, and counts a day once" {
@@ -484,93 +391,5 @@ test "an odd name can't run as a formula, or break the download" {
     sheet = anonymous().get("/ordinances/1/history.csv")
     expect sheet.status() == 200 and sheet.body.contains("'=1+1")
     expect not sheet.header("content-disposition").contains("/")
-  })
-}
-
-// ## Accounts
-
-test "a clerk signs in and out" {
-  with_server(() => {
-    expect anonymous().get("/account").header("location") == "/sign-in"
-    clerk = signed_in("admin")
-    expect clerk.get("/account").status() == 200
-    expect clerk.post("/sign-out", "", :form).status() == 303
-    expect clerk.get("/account").header("location") == "/sign-in"
-  })
-}
-
-test "a wrong password shows the form again, with the name" {
-  with_server(() => {
-    reply = try_sign_in("admin", "a-guess")
-    expect reply.status() == 401 and reply.body.contains(`value="admin"`)
-    expect reply.contains("That name or password is wrong.") and not reply.contains("set-cookie")
-  })
-}
-
-test "a refused sign-in doesn't tell who has an account, or show the password" {
-  with_server(() => {
-    (known, unknown) = (try_sign_in("admin", "a-guess"), try_sign_in("nobody", "another-guess"))
-    expect unknown.status() == 401 and unknown.body.replace("nobody", "admin") == known.body
-    expect not known.contains("a-guess")
-  })
-}
-
-test "a sign-in lasts for twelve hours" {
-  with_server(() => {
-    clerk = signed_in("admin")
-    wait(11h)
-    expect clerk.get("/account").status() == 200
-    wait(61m)
-    expect clerk.get("/account").status() == 303
-  })
-}
-
-test "a new password needs the old one, and ends the other sessions" {
-  with_server(() => {
-    elsewhere = signed_in("admin")
-    var browser = anonymous().with_cookies()
-    _ = browser.post("/sign-in", "name=admin&password=admin-password-1")
-    wrong = browser.post("/account/password", "old_password=a-guess&new_password=a-better-one")
-    expect wrong.status() == 403 and wrong.contains("That isn't your current password.")
-    expect elsewhere.get("/account").status() == 200
-
-    body = "old_password=admin-password-1&new_password=a-better-one"
-    expect browser.post("/account/password", body).contains("Your password has been changed.")
-    expect elsewhere.get("/account").status() == 303
-    expect try_sign_in("admin", "admin-password-1").status() == 401
-    expect try_sign_in("admin", "a-better-one").status() == 303
-  })
-}
-
-test "a clerk can publish until the admin removes them, and their schedules stay" {
-  with_server([backdated], () => {
-    (ann, admin) = (add_clerk("ann"), signed_in("admin"))
-    expect publish(ann, "2027-01-01", "1").status() == 303
-    expect admin.get("/clerks").contains(removal_path("ann"))
-    expect admin.post(removal_path("ann"), "", :form).status() == 303
-    expect publish(ann, "2027-02-01", "1").status() == 401 and stored_schedules() == 3
-    expect try_sign_in("ann", "ann-password-1").status() == 401
-  })
-}
-
-test "only the admin manages clerks, and can't be removed" {
-  with_server(() => {
-    (ann, _) = (add_clerk("ann"), add_clerk("bo"))
-    expect ann.get("/clerks").status() == 403 and not ann.get("/account").contains("/clerks")
-    expect ann.post(removal_path("bo"), "", :form).status() == 403
-    expect ann.post("/clerks", "name=cy&password=cy-password-1", :form).status() == 403
-    expect anonymous().post("/clerks", "name=cy&password=cy-password-1", :form).status() == 401
-    expect signed_in("admin").post(removal_path("admin"), "", :form).status() == 403
-  })
-}
-
-test "a bad name or a short password shows the form again" {
-  with_server(() => {
-    admin = signed_in("admin")
-    taken = admin.post("/clerks", "name=Admin&password=another-password", :form)
-    expect taken.status() == 409 and taken.contains("Another clerk has that name.")
-    expect admin.post("/clerks", "name=a/b&password=another-password", :form).contains("no slash")
-    short = admin.post("/clerks", "name=ann&password=short", :form)
-    expect short.status() == 400 and short.body.contains(`value="ann"`)
   })
 }

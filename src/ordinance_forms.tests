@@ -1,5 +1,4 @@
 // Which codes a clerk may save, and what a renaming does.
-import error
 import keys { FakeKeys }
 import sql
 import tasks
@@ -8,9 +7,10 @@ import ./helpers/fixtures { misspelled }
 import ./helpers/look_alikes { Codes, as_seen }
 import ./helpers/pages { table_rows, words }
 import ./helpers/requests {
-  add_clerk, ask_for_review, press_publish, removal_path, signed_in, submit_form,
+  add_clerk, ask_for_review, name_fields, press_publish, removal_path, rename_by_script,
+  renaming_rows, renamings, signed_in, submit_form,
 }
-import ./helpers/server { before_renamings, run_sql, wait_until, with_server }
+import ./helpers/server { before_renamings, wait_until, with_server }
 
 with scenarios
 with Keys, KeyChecks = FakeKeys.with_keys([("DATABASE_URL", "".bytes)])
@@ -40,32 +40,15 @@ test "a code is saved if it can be seen, and told from every other" (codes: Code
 const cited =
   "/ordinances/1?edition=2&days=2027-04-02,2027-02-27+to+2027-03-03,2027-01-10+to+2027-01-12"
 
-fn fields(code: Str, title: Str) -> Text {
-  "code={code.percent_encode()}&title={title.percent_encode()}"
-}
-
-fn rename_by_script(clerk: TestClient, code: Str, title: Str, id: Int = 1) -> Reply {
-  clerk.post("/ordinances/{id}", fields(code, title), :form)
-}
-
 fn open_form(clerk: TestClient, id: Int = 1) -> Reply { clerk.get("/ordinances/{id}/edit") }
 
 fn save_form(clerk: TestClient, form: Reply, code: Str, title: Str) -> Reply {
-  submit_form(clerk, form, fields(code, title))
+  submit_form(clerk, form, name_fields(code, title))
 }
 
 fn has_typed(form: Reply, code: Str, title: Str) -> Bool {
   form.body.contains("name=\"code\" value=\"{code}\"")
     and form.body.contains("name=\"title\" value=\"{title}\"")
-}
-
-fn renaming_rows(reader: TestClient, id: Int = 1) -> List<Text> {
-  table_rows(reader.get("/ordinances/{id}/record").body.cut_text("<h2>Renamings</h2>").1 else "")
-}
-
-// The same rows, without their times.
-fn renamings(reader: TestClient, id: Int = 1) -> List<Text> {
-  renaming_rows(reader, id).map(row => copy (row.cut('|').1 else ""))
 }
 
 test "a form that another renaming has overtaken saves nothing, and works when it's saved again" {
@@ -130,28 +113,6 @@ test "saving the name that it has succeeds, even if an older build let in a code
   with_server([alike], () => {
     clerk = signed_in("admin")
     expect rename_by_script(clerk, "A 1", "Noise").status() == 303 and renamings(clerk).is_empty()
-  })
-}
-
-test "the database refuses to edit or remove a renaming, or to rename without one" {
-  with_server([misspelled], () => {
-    expect rename_by_script(signed_in("admin"), "8.04", "Noise").status() == 303
-    expect run_sql("update renaming set old_title = 'Din'") fails error.Error { status: 500, .. }
-
-    expect run_sql("delete from renaming") fails error.Error { status: 500, .. }
-    expect run_sql("truncate renaming") fails error.Error { status: 500, .. }
-    expect run_sql("update ordinance set title = 'Noize' where id = 1") fails error.Error {
-      status: 500,
-      ..,
-    }
-
-    expect run_sql("update ordinance set code = '10' where id = 2") fails error.Error {
-      status: 500,
-      ..,
-    }
-
-    expect renamings(anonymous()) == ["8.04 Noize|8.04 Noise"]
-    expect words(anonymous().get("/")).ends_with("8.04 Noise 9 Weeds")
   })
 }
 

@@ -1,10 +1,10 @@
-// What visitors and clerks ask of the site. Anything that's about an ordinance is about number 1.
+// What visitors and clerks ask of the site. It's about ordinance 1, unless it's given an id.
 import html as html_text
 import server/scenarios { Reply, TestClient, anonymous, as_user }
 import server/test_db
-import ./pages { between }
+import ./pages { between, table_rows }
 
-// ## Visitors
+// ## Reading
 
 pub fn calculate(typed: Str) -> Reply {
   anonymous().get("/ordinances/1?days={typed.percent_encode()}")
@@ -17,6 +17,15 @@ pub fn price_in(edition: Int) -> Reply {
 pub fn fines_in_sheet(query: Str) -> List<Text> {
   sheet = anonymous().get("/ordinances/1/history.csv{query}")
   sheet.body.lines()[1..].map(line => copy line.split(',').list()[3])
+}
+
+pub fn renaming_rows(reader: TestClient, id: Int = 1) -> List<Text> {
+  table_rows(reader.get("/ordinances/{id}/record").body.cut_text("<h2>Renamings</h2>").1 else "")
+}
+
+// The same rows, without their times.
+pub fn renamings(reader: TestClient, id: Int = 1) -> List<Text> {
+  renaming_rows(reader, id).map(row => copy (row.cut('|').1 else ""))
 }
 
 // ## Accounts
@@ -38,6 +47,16 @@ pub fn add_clerk(name: Str, admin: Str = "admin") -> TestClient {
 pub fn removal_path(name: Str) -> Text {
   id = test_db.rows("select id from st_member where login_name = {name}")[0][0]
   "/clerks/{id else panic("a member has an id")}/remove"
+}
+
+// ## Names
+
+pub fn name_fields(code: Str, title: Str) -> Text {
+  "code={code.percent_encode()}&title={title.percent_encode()}"
+}
+
+pub fn rename_by_script(clerk: TestClient, code: Str, title: Str, id: Int = 1) -> Reply {
+  clerk.post("/ordinances/{id}", name_fields(code, title), :form)
 }
 
 // ## Schedules
