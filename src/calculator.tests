@@ -1,10 +1,10 @@
-// The table "By date or range", and the button that asks for a price.
+// The calculator: its two tables, and the button that asks for a price.
 import keys { FakeKeys }
 import sql
 import tasks
 import time { Date }
 import server/scenarios { Reply, anonymous }
-import ./helpers/fixtures { two_schedules }
+import ./helpers/fixtures { backdated, two_schedules }
 import ./helpers/pages { between, citation_in, table_rows, words }
 import ./helpers/requests { calculate, correct, publish, signed_in, withdraw }
 import ./helpers/server { with_server }
@@ -13,6 +13,59 @@ import ./history { History, Schedule }
 
 with scenarios
 with Keys, KeyChecks = FakeKeys.with_keys([("DATABASE_URL", "".bytes)])
+
+test "the page breaks a total down by schedule, and counts a day once" {
+  with_server([backdated], () => {
+    shown = words(calculate("2026-06-28 to 2026-07-02\r\n2026-07-01\r\n2026-02-01"))
+    expect shown.contains("2026-01-01 2026-02-01, 2026-06-28 to 2026-06-30 4 $50.00 $200.00")
+    expect shown.contains("2026-07-01 to 2026-07-02 2 $75.00 capped from $100.00 $150.00")
+    expect shown.contains("Total 6 $350.00 By date or range") and not shown.contains("Not priced")
+  })
+}
+
+test "the page reports days before the first schedule, and never totals them as zero" {
+  with_server([backdated], () => {
+    partly = words(calculate("2025-12-30 to 2026-01-01"))
+    expect partly.contains(
+      "Not priced: 2 days. No schedule was in force on 2025-12-30 to 2025-12-31."
+    )
+    expect partly.ends_with("Total for the priced days only 1 $50.00")
+
+    wholly = words(calculate("2025-12-31"))
+    expect wholly.contains("Not priced: 1 day.") and wholly.contains("There's no total")
+    expect not wholly.contains("$0.00")
+  })
+}
+
+test "a bad entry is named, and nothing is priced" {
+  with_server([backdated], () => {
+    reply = calculate("2026-02-01\n</textarea><b>")
+    expect reply.status() == 400 and reply.body.contains("“&lt;/textarea&gt;&lt;b&gt;”")
+    expect not reply.body.contains("<b>") and not reply.contains("Total")
+    expect calculate("").status() == 200 and not calculate("").contains("no total")
+  })
+}
+
+test "a list of days that's too long for an address is refused, with advice" {
+  with_server([backdated], () => {
+    reply = calculate("2026-02-01\r\n".repeat(2100))
+    expect reply.status() == 414 and reply.contains("as a range")
+  })
+}
+
+test "publishing a schedule changes totals from its date, and none before" {
+  with_server([backdated], () => {
+    (earlier, across) = ("2025-12-01 to 2026-12-31", "2026-12-31 to 2027-01-01")
+    total = "Total for the priced days only 365 $22,850.00"
+    expect words(calculate(earlier)).ends_with(total)
+    expect words(calculate(across)).ends_with("Total 2 $150.00")
+    expect publish(signed_in("admin"), "2027-01-01", "200").status() == 303
+    expect words(calculate(earlier)).ends_with(total)
+    expect words(calculate(across)).ends_with("Total 2 $275.00")
+  })
+}
+
+// ## By date or range
 
 // The table's rows, and then its total.
 fn items_in(page: Reply) -> List<Text> {

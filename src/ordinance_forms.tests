@@ -1,9 +1,10 @@
-// Which codes a clerk may save, and what a renaming does.
+// Which names a clerk may save, and what a renaming does.
 import keys { FakeKeys }
 import sql
 import tasks
 import server/scenarios { Reply, TestClient, anonymous, kill, start }
-import ./helpers/fixtures { misspelled }
+import server/test_db
+import ./helpers/fixtures { backdated, misspelled }
 import ./helpers/look_alikes { Codes, as_seen }
 import ./helpers/pages { table_rows, words }
 import ./helpers/requests {
@@ -15,7 +16,88 @@ import ./helpers/server { before_renamings, wait_until, with_server }
 with scenarios
 with Keys, KeyChecks = FakeKeys.with_keys([("DATABASE_URL", "".bytes)])
 
-// ## Codes
+test "a clerk adds an ordinance, and corrects its name without touching its schedules" {
+  with_server([backdated], () => {
+    clerk = signed_in("admin")
+    expect clerk.get("/").contains("/ordinances/new")
+    expect not anonymous().get("/").contains("/ordinances/new")
+    added = clerk.post("/ordinances", "code=+10.1+&title=Weeds", :form)
+    expect added.header("location") == "/ordinances/2"
+
+    expect clerk.get("/ordinances/1/edit").body.contains(`value="Noise"`)
+    expect clerk.post("/ordinances/1", "code=8.04&title=Loud+noise", :form).status() == 303
+    expect words(anonymous().get("/")).contains("8.04 Loud noise 10.1 Weeds")
+    expect anonymous().get("/ordinances/1").contains("$75.00")
+    expect clerk.post("/ordinances/9", "code=9&title=Nothing", :form).status() == 404
+  })
+}
+
+test "a bad name is refused, and the form keeps what was typed" {
+  with_server(() => {
+    clerk = signed_in("admin")
+    for code in ["", "+", "a%00b", "a%0Ab", "9".repeat(101)] {
+      reply = clerk.post("/ordinances", "code={code}&title=Weeds", :form)
+      expect reply.status() == 400 and reply.body.contains(`value="Weeds"`)
+    }
+
+    expect clerk.post("/ordinances", "code=1&title={"t".repeat(501)}", :form).status() == 400
+    expect test_db.rows("select * from ordinance").is_empty()
+  })
+}
+
+test "the longest code and title are accepted, counted in characters" {
+  with_server(() => {
+    (code, title) = ("§".repeat(100), "é".repeat(500))
+    body = "code={code.percent_encode()}&title={title.percent_encode()}"
+    expect signed_in("admin").post("/ordinances", body, :form).status() == 303
+    expect anonymous().get("/ordinances/1").contains("<h1>{code} {title}</h1>")
+    expect anonymous().get("/ordinances/1/history.csv").status() == 200
+  })
+}
+
+test "a code or a title with nothing to see is refused" {
+  with_server(() => {
+    (clerk, unseen) = (signed_in("admin"), "\u{200b} \u{feff}".percent_encode())
+    expect clerk.post("/ordinances", "code={unseen}&title=Weeds", :form).status() == 400
+    expect clerk.post("/ordinances", "code=9&title={unseen}", :form).status() == 400
+  })
+}
+
+// ## Codes that look alike
+
+test "two ordinances never share a code, even if they're added at once" {
+  with_server([backdated], () => {
+    (clerk, codes) = (signed_in("admin"), ["A-1", "a-1"])
+    replies = tasks.map_index(2, i => clerk.post("/ordinances", "code={codes[i]}&title=T", :form))
+    expect replies.map(reply => reply.status()).sorted() == [303, 409]
+    expect replies.any(reply => reply.contains("Another ordinance has that code."))
+    expect clerk.post("/ordinances/1", "code=A-1&title=Noise", :form).status() == 409
+  })
+}
+
+test "a code that looks just like another ordinance's is refused" {
+  with_server([backdated], () => {
+    clerk = signed_in("admin")
+    expect clerk.post("/ordinances", "code=Sec.+9&title=Weeds", :form).status() == 303
+    for code in ["Sec.\u{a0}9", "Sec.  9", "Sec. 9\u{200b}"] {
+      for path in ["/ordinances", "/ordinances/1"] {
+        reply = clerk.post(path, "code={code.percent_encode()}&title=Weeds", :form)
+        expect reply.status() == 409 and reply.contains("Another ordinance has that code.")
+      }
+    }
+  })
+}
+
+test "of codes that look alike and are added at once, one is saved" {
+  with_server(() => {
+    (clerk, codes) = (signed_in("admin"), ["A+1", "A++1", "A%C2%A01"])
+    statuses = simulate(only: [], () => {
+      tasks.map_index(3, i => clerk.post("/ordinances", "code={codes[i]}&title=T", :form).status())
+    })
+
+    expect statuses.sorted() == [303, 409, 409]
+  })
+}
 
 test "a code is saved if it can be seen, and told from every other" (codes: Codes, renames: Bool) {
   with_server(() => {

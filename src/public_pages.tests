@@ -1,8 +1,7 @@
-// Compares every figure on the pages and in the sheets with a model, as clerks publish, correct
-// and withdraw schedules for several ordinances. The model uses none of the program's code, and no
-// library for dates or money.
+// The list of ordinances, and every figure on an ordinance's page.
 import keys { FakeKeys }
 import server/scenarios { Reply, TestClient, anonymous }
+import ./helpers/fixtures { backdated }
 import ./helpers/pages { between, citation_in, table_rows, words }
 import ./helpers/requests { press_publish, signed_in }
 import ./helpers/server { with_server }
@@ -10,7 +9,43 @@ import ./helpers/server { with_server }
 with scenarios
 with Keys, KeyChecks = FakeKeys.with_keys([("DATABASE_URL", "".bytes)])
 
+test "the front page says when there are no ordinances" {
+  with_server(() => {
+    expect anonymous().get("/").contains("No ordinances have been published")
+  })
+}
+
+test "the front page lists the ordinances, with their text escaped" {
+  with_server(["insert into ordinance (code, title) values ('8.04', '<b>Noise</b>')"], () => {
+    expect anonymous().get("/").body.contains("&lt;b&gt;Noise&lt;/b&gt;")
+  })
+}
+
+test "a number in a code is listed by its value, even if zeros come before it" {
+  with_server([backdated], () => {
+    clerk = signed_in("admin")
+    for code in ["2024-12", "8.5", "2024-007"] {
+      expect clerk.post("/ordinances", "code={code}&title=T", :form).status() == 303
+    }
+
+    expect words(anonymous().get("/")).ends_with("8.04 Noise 8.5 T 2024-007 T 2024-12 T")
+  })
+}
+
+test "an ordinance's page shows when each schedule is in force, newest first" {
+  with_server([backdated], () => {
+    expect anonymous().get("/").contains("/ordinances/1")
+    expect words(anonymous().get("/ordinances/1")).contains(
+      "2026-07-01 until superseded $100.00 $75.00 $75.00 2026-01-01 2026-06-30 $50.00 no cap $50.00"
+    )
+    expect anonymous().get(each("/ordinances/2", "/ordinances/noise")).status() == 404
+  })
+}
+
 // ## The model
+// The pages and the sheets are compared with this, as clerks publish, correct and withdraw
+// schedules for several ordinances. It uses none of the program's code, and no library for dates or
+// money.
 
 // There are few days and ordinances, so that they often coincide.
 const calendar: List<Text> = [
