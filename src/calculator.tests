@@ -107,8 +107,7 @@ test "a row's days before the first schedule are reported, and never counted as 
   })
 }
 
-// ## One hearing, before and after its ordinance changes
-
+// One hearing's citations, and their amounts in edition 2.
 const citations = "2027-04-02\r\n2027-02-27 to 2027-03-03\r\n2027-01-10 to 2027-01-12"
 
 const first_rows: List<Text> = [
@@ -118,62 +117,64 @@ const first_rows: List<Text> = [
   "Total|$550.00",
 ]
 
-// Returns the link to cite.
-fn price_three_citations() -> Text {
-  page = calculate(citations)
-  expect items_in(page) == first_rows
-  expect table_rows(between(page.body, "Price a violation", "By date or range")[0]) == [
-    "2027-01-01|2027-01-10 to 2027-01-12, 2027-02-27 to 2027-02-28|5|$50.00|$250.00",
-    "2027-03-01|2027-03-01 to 2027-03-03, 2027-04-02|4|$75.00 capped from $100.00|$300.00",
-    "Total|9||$550.00",
-  ]
-
-  citation_in(page)
-}
-
-fn price_days_that_follow_each_other() {
-  page = calculate("2027-02-01 to 2027-02-03\r\n\r\n2027-02-04 to 2027-02-04")
-  expect items_in(page)
-    == ["1|2027-02-01 to 2027-02-03|3|$150.00", "2|2027-02-04|1|$50.00", "Total|$200.00"]
-  expect items_in(anonymous().get(citation_in(page))) == items_in(page)
-}
-
-fn price_one_range() {
-  alone = calculate("2027-02-27 to 2027-03-03")
-  expect words(alone).ends_with("Total 5 $325.00") and not alone.contains("By date or range")
-
-  bad = calculate("2027-02-27 to 2027-03-03\r\n2027-02-30")
-  expect bad.status() == 400 and not bad.contains("Total") and not bad.contains("By date or range")
-}
-
-fn lower_the_cap(kept: Str) {
-  expect correct(signed_in("admin"), 2, "2027-03-01", "100", "60").status() == 303
-  cited = anonymous().get(kept)
-  expect items_in(cited) == first_rows
-  expect words(cited).ends_with(
-    "Total $550.00 For the same days, the latest edition has a total of $490.00, with 0 days not priced."
-  )
-  expect items_in(calculate(citations)) == [
-    "1|2027-04-02|1|$60.00",
-    "2|2027-02-27 to 2027-03-03|5|$280.00",
-    "3|2027-01-10 to 2027-01-12|3|$150.00",
-    "Total|$490.00",
-  ]
-}
-
-fn publish_a_fine_of_zero() {
-  expect publish(signed_in("admin"), "2027-06-01", "0").status() == 303
-  expect items_in(calculate("2027-06-01 to 2027-06-03; 2027-05-31"))
-    == ["1|2027-06-01 to 2027-06-03|3|$0.00", "2|2027-05-31|1|$60.00", "Total|$60.00"]
-}
-
-test "each citation has its own amount, in the order typed and in the page's edition" {
+test "each citation has its own amount, in the order typed" {
   with_server([two_schedules], () => {
-    kept = price_three_citations()
-    price_days_that_follow_each_other()
-    price_one_range()
-    lower_the_cap(kept)
-    publish_a_fine_of_zero()
+    page = calculate(citations)
+    expect items_in(page) == first_rows
+    expect table_rows(between(page.body, "Price a violation", "By date or range")[0]) == [
+      "2027-01-01|2027-01-10 to 2027-01-12, 2027-02-27 to 2027-02-28|5|$50.00|$250.00",
+      "2027-03-01|2027-03-01 to 2027-03-03, 2027-04-02|4|$75.00 capped from $100.00|$300.00",
+      "Total|9||$550.00",
+    ]
+  })
+}
+
+test "days that follow each other aren't joined, on the page or in its link" {
+  with_server([two_schedules], () => {
+    page = calculate("2027-02-01 to 2027-02-03\r\n\r\n2027-02-04 to 2027-02-04")
+    expect items_in(page)
+      == ["1|2027-02-01 to 2027-02-03|3|$150.00", "2|2027-02-04|1|$50.00", "Total|$200.00"]
+    expect items_in(anonymous().get(citation_in(page))) == items_in(page)
+  })
+}
+
+test "one range alone, or with a bad date, gets no second table" {
+  with_server([two_schedules], () => {
+    alone = calculate("2027-02-27 to 2027-03-03")
+    expect words(alone).ends_with("Total 5 $325.00") and not alone.contains("By date or range")
+
+    bad = calculate("2027-02-27 to 2027-03-03\r\n2027-02-30")
+    expect bad.status() == 400
+      and not bad.contains("Total")
+      and not bad.contains("By date or range")
+  })
+}
+
+test "each citation's amount is from the page's edition" {
+  with_server([two_schedules], () => {
+    kept = citation_in(calculate(citations))
+    expect correct(signed_in("admin"), 2, "2027-03-01", "100", "60").status() == 303
+    cited = anonymous().get(kept)
+    expect items_in(cited) == first_rows
+    expect words(cited).ends_with(
+      "Total $550.00 For the same days, the latest edition has a total of $490.00, with 0 days not priced."
+    )
+    expect items_in(calculate(citations)) == [
+      "1|2027-04-02|1|$60.00",
+      "2|2027-02-27 to 2027-03-03|5|$280.00",
+      "3|2027-01-10 to 2027-01-12|3|$150.00",
+      "Total|$490.00",
+    ]
+  })
+}
+
+test "a citation under a fine of zero has an amount" {
+  with_server([two_schedules], () => {
+    clerk = signed_in("admin")
+    expect correct(clerk, 2, "2027-03-01", "100", "60").status() == 303
+    expect publish(clerk, "2027-06-01", "0").status() == 303
+    expect items_in(calculate("2027-06-01 to 2027-06-03; 2027-05-31"))
+      == ["1|2027-06-01 to 2027-06-03|3|$0.00", "2|2027-05-31|1|$60.00", "Total|$60.00"]
   })
 }
 

@@ -1,20 +1,25 @@
 fn span(first: Day, last: Day) -> Span { Span { first, last } }
 
-fn Days.without(self, gap: Span) -> Days {
-  var rest = self
-  rest.remove(gap)
-  rest
-}
-
 test "spans that overlap or touch are joined, in order" {
   days = Days.of([span(20, 22), span(1, 9), span(3, 4), span(10, 10), span(20, 22), span(12, 12)])
   expect days.spans == [span(1, 10), span(12, 12), span(20, 22)]
   expect days.count() == 14
   expect days.during(span(10, 20)).spans == [span(10, 10), span(12, 12), span(20, 20)]
   expect days.during(span(13, 19)).is_empty()
-  expect days.without(span(10, 20)).spans == [span(1, 9), span(21, 22)]
-  expect days.without(span(2, 9)).spans == [span(1, 1), span(10, 10), span(12, 12), span(20, 22)]
-  expect days.without(span(earliest, latest)).is_empty()
+}
+
+test "removing a span leaves the days on either side of it" {
+  cases: List<(Span, List<Span>)> = [
+    (span(10, 20), [span(1, 9), span(21, 22)]),
+    (span(2, 9), [span(1, 1), span(10, 10), span(12, 12), span(20, 22)]),
+    (span(earliest, latest), []),
+  ]
+
+  for (gap, rest) in cases {
+    var days = Days.of([span(1, 10), span(12, 12), span(20, 22)])
+    days.remove(gap)
+    expect days.spans == rest
+  }
 }
 
 test "no spans make no days" { expect Days.of([]).count() == 0 }
@@ -46,7 +51,7 @@ test "a window keeps just its own days, and removing it leaves just the others" 
   one_end: NearDay,
   other_end: NearDay,
 ) {
-  days = Days.of(ends.map(((a, b)) => span(min(a, b), max(a, b))))
+  var days = Days.of(ends.map(((a, b)) => span(min(a, b), max(a, b))))
   window = span(min(one_end, other_end), max(one_end, other_end))
   var inside = List<Span>(), outside = List<Span>()
   for day in 0..=30 {
@@ -58,5 +63,7 @@ test "a window keeps just its own days, and removing it leaves just the others" 
     }
   }
 
-  expect days.during(window) == Days.of(inside) and days.without(window) == Days.of(outside)
+  expect days.during(window) == Days.of(inside)
+  days.remove(window)
+  expect days == Days.of(outside)
 }
