@@ -2,8 +2,8 @@
 import keys { FakeKeys }
 import server/scenarios { anonymous, wait }
 import server/test_db
-import ./helpers/fixtures { backdated }
-import ./helpers/requests { signed_in, try_sign_in }
+import ./helpers/fixtures { backdated, two_schedules }
+import ./helpers/requests { add_clerk, signed_in, try_sign_in }
 import ./helpers/server { with_server }
 
 with scenarios
@@ -45,6 +45,22 @@ test "a sign-in lasts for twelve hours" {
   })
 }
 
+test "a visitor who opens a clerk's page is sent to sign in" {
+  with_server([two_schedules], () => {
+    for path in [
+      "/ordinances/new",
+      "/ordinances/1/edit",
+      "/ordinances/1/schedules/new",
+      "/ordinances/1/schedules/2/correct",
+      "/ordinances/1/schedules/2/withdraw",
+      "/clerks",
+    ] {
+      reply = anonymous().get(path)
+      expect reply.status() == 303 and reply.header("location") == "/sign-in"
+    }
+  })
+}
+
 test "nobody but a signed-in clerk changes anything" {
   with_server([backdated], () => {
     var browser = anonymous().with_cookies()
@@ -81,5 +97,16 @@ test "a new password needs the old one, and ends the other sessions" {
     expect elsewhere.get("/account").status() == 303
     expect try_sign_in("admin", "admin-password-1").status() == 401
     expect try_sign_in("admin", "a-better-one").status() == 303
+  })
+}
+
+test "a new password that's too short is refused, and changes nothing" {
+  with_server(() => {
+    clerk = add_clerk("ann")
+    reply = clerk.post("/account/password", "old_password=ann-password-1&new_password=short", :form)
+    expect reply.status() == 400 and reply.contains("<h1>Your account</h1>")
+    expect reply.contains("at least 8 characters")
+    expect clerk.get("/account").status() == 200
+    expect try_sign_in("ann", "ann-password-1").status() == 303
   })
 }

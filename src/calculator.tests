@@ -243,6 +243,14 @@ test "calculating the same days again gives the present price, or says that ther
   })
 }
 
+test "the link to cite never has the `again` of the page's address" {
+  with_server([two_schedules], () => {
+    page = anonymous().get("/ordinances/1?again=1&days=2027-02-27+to+2027-03-03")
+    expect words(page).ends_with("Total 5 $325.00")
+    expect citation_in(page) == "/ordinances/1?edition=2&days=2027-02-27+to+2027-03-03"
+  })
+}
+
 table Typing | text: Str {
   one_day    | "2027-04-02"
   several    | "2027-04-02\r\n2026-12-31 to 2027-03-03"

@@ -1,8 +1,8 @@
 // An ordinance's history as a sheet.
 import keys { FakeKeys }
 import server/scenarios { anonymous }
-import ./helpers/fixtures { backdated }
-import ./helpers/requests { signed_in }
+import ./helpers/fixtures { backdated, two_schedules }
+import ./helpers/requests { rename_by_script, signed_in }
 import ./helpers/server { with_server }
 
 with scenarios
@@ -20,6 +20,21 @@ test "anyone can download a history as a sheet" {
     ]
 
     expect anonymous().get("/ordinances/2/history.csv").status() == 404
+  })
+}
+
+test "after a renaming, an earlier edition's sheet and the record's have the present name" {
+  with_server([two_schedules], () => {
+    clerk = signed_in("admin")
+    expect rename_by_script(clerk, "8.04A", "Noise").status() == 303
+    expect rename_by_script(clerk, "6.12", "Dogs").status() == 303
+
+    sheet = anonymous().get("/ordinances/1/history.csv?edition=1")
+    expect sheet.header("content-disposition").contains("ordinance-6.12-edition-1.csv")
+    expect sheet.body.lines()[1..] == ["6.12 Dogs,2027-01-01,,5000,,5000"]
+
+    record = anonymous().get("/ordinances/1/record.csv")
+    expect record.body.lines()[1..].map(line => line.cut(',').0) == ["6.12 Dogs", "6.12 Dogs"]
   })
 }
 

@@ -4,7 +4,7 @@ import sql
 import tasks
 import server/scenarios { Reply, TestClient, anonymous, kill, start }
 import server/test_db
-import ./helpers/fixtures { backdated, misspelled }
+import ./helpers/fixtures { backdated, misspelled, two_schedules }
 import ./helpers/look_alikes { Codes, as_seen }
 import ./helpers/pages { table_rows, words }
 import ./helpers/requests {
@@ -187,6 +187,14 @@ test "a renaming has its time and overtakes no review, on a database from before
     expect rename_by_script(clerk, "8.04", "Noise").status() == 303
     expect renaming_rows(anonymous()) == ["2027-03-01 09:05:09|8.04 Noize|8.04 Noise"]
     expect press_publish(clerk, review).status() == 303
+  })
+}
+
+test "changing only the case of a code is a renaming" {
+  with_server([two_schedules], () => {
+    clerk = signed_in("admin")
+    expect save_form(clerk, open_form(clerk), "8.04A", "Noise").status() == 303
+    expect renamings(anonymous()) == ["8.04a Noise|8.04A Noise"]
   })
 }
 

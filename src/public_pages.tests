@@ -1,9 +1,9 @@
 // The list of ordinances, and every figure on an ordinance's page.
 import keys { FakeKeys }
 import server/scenarios { Reply, TestClient, anonymous }
-import ./helpers/fixtures { backdated }
+import ./helpers/fixtures { backdated, two_schedules }
 import ./helpers/pages { between, citation_in, table_rows, words }
-import ./helpers/requests { press_publish, signed_in }
+import ./helpers/requests { press_publish, rename_by_script, signed_in }
 import ./helpers/server { with_server }
 
 with scenarios
@@ -29,6 +29,18 @@ test "a number in a code is listed by its value, even if zeros come before it" {
     }
 
     expect words(anonymous().get("/")).ends_with("8.04 Noise 8.5 T 2024-007 T 2024-12 T")
+  })
+}
+
+test "codes whose numbers are equal are listed in the order that they were added" {
+  with_server([two_schedules], () => {
+    clerk = signed_in("admin")
+    expect rename_by_script(clerk, "6.12", "Dogs").status() == 303
+    for code in ["9.10", "9.2", "9.02"] {
+      expect clerk.post("/ordinances", "code={code}&title=T", :form).status() == 303
+    }
+
+    expect table_rows(anonymous().get("/").body) == ["6.12|Dogs", "9.2|T", "9.02|T", "9.10|T"]
   })
 }
 

@@ -4,11 +4,13 @@ import sql
 import tasks
 import server/scenarios { Reply, TestClient, anonymous }
 import server/test_db
-import ./helpers/fixtures { backdated, corrected, misspelled, no_schedules, one_schedule }
+import ./helpers/fixtures {
+  backdated, corrected, misspelled, no_schedules, one_schedule, two_schedules,
+}
 import ./helpers/pages { between, runs_in, words }
 import ./helpers/requests {
   add_clerk, ask_for_review, calculate, correct, fines_in_sheet, press_publish, price_in, publish,
-  signed_in, withdraw,
+  signed_in, submit_form, withdraw,
 }
 import ./helpers/server { stored_entries, stored_schedules, with_server }
 
@@ -313,6 +315,17 @@ test "a withdrawal needs a reason, and a schedule that stands" {
   })
 }
 
+test "changing a withdrawal first brings back its form, with only the reason" {
+  with_server([two_schedules], () => {
+    clerk = signed_in("admin")
+    form = submit_form(clerk, withdraw(clerk, 2, "Never passed", step: "review"), "step=revise")
+    expect form.status() == 200 and form.contains("<h1>Withdraw a schedule</h1>")
+    expect form.contains(">Never passed</textarea>")
+    expect between(between(form.body, "<form ", "</form>")[0], `name="`, `"`) == ["reason"]
+    expect stored_entries() == 2
+  })
+}
+
 // ## Clerks at the same time, and forms that are sent again
 
 test "a review that another schedule has overtaken is shown again, and saves nothing" {
@@ -355,6 +368,18 @@ test "any entry overtakes any open review, even one that leaves as many schedule
     expect overtaking.status() == 303 and again.status() == 409 and stored_entries() == 6
     expect again.contains("while you reviewed this") and again.contains("The history as it will be")
     expect press_publish(clerk, again).status() == 303 and stored_entries() == 7
+  })
+}
+
+test "a correction whose schedule was withdrawn during its review isn't reviewed again" {
+  with_server([two_schedules], () => {
+    clerk = signed_in("admin")
+    review = correct(clerk, 2, "2027-03-01", "100", "60", step: "review")
+    expect review.contains("Publish the correction") and withdraw(clerk, 2).status() == 303
+
+    refused = press_publish(clerk, review)
+    expect refused.status() == 409 and refused.contains("has already been corrected or withdrawn")
+    expect not refused.contains("<form") and stored_entries() == 3
   })
 }
 
