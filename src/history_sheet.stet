@@ -22,7 +22,7 @@ pub fn download(ordinance: Ordinance, edition: Edition) -> Response {
   for period in edition.history.periods() {
     schedule = period.schedule
     sheet.write_record(SheetRow {
-      ordinance: ordinance.name(),
+      ordinance: ordinance.name.text(),
       effective_on: schedule.effective_on,
       in_force_through: period.ends_on(),
       fine_per_day_cents: schedule.fine_cents,
@@ -35,5 +35,5 @@ pub fn download(ordinance: Ordinance, edition: Edition) -> Response {
 
   // No column has the edition, so its name keeps two apart.
   suffix = if edition.is_named { "-edition-{edition.number}" } else { "" }
-  sheets.download("ordinance-{ordinance.code}{suffix}.csv", sheet)
+  sheets.download("ordinance-{ordinance.name.code}{suffix}.csv", sheet)
 }

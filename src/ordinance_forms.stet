@@ -9,23 +9,24 @@ import ./accounts { Clerk }
 import ./forms
 import ./layout
 import ./names
-import ./ordinances { Heading }
+import ./ordinance_names { Name }
+import ./ordinances
 
 pub fn add_routes(edit router: http.Router<Text>) {
-  router.read("GET /ordinances/new", (_: Clerk) => form_page(none, HeadingForm {}))
+  router.read("GET /ordinances/new", (_: Clerk) => form_page(none, NameForm {}))
   router.change("POST /ordinances", add)
   router.query("GET /ordinances/:id/edit", edit_page)
   router.change("POST /ordinances/:id", rename)
 }
 
-data HeadingForm is http.Form {
+data NameForm is http.Form {
   code: Text = "",
   title: Text = "",
   renamed_count: Int? = none,  // how many renamings the ordinance had when the clerk saw its name
 }
 
-fn HeadingForm.read(self) -> Heading {
-  Heading {
+fn NameForm.read(self) -> Name {
+  Name {
     code: read_line(@code, 100)
       else fail error.bad_request("Enter a code of up to 100 characters, on one line."),
     title: read_line(@title, 500)
@@ -40,7 +41,7 @@ fn read_line(typed: Str, max_chars: Int) -> Text? {
 }
 
 // `id` is none for a new ordinance.
-fn form_page(id: Int?, form: HeadingForm, problem: Str? = none, status: u16 = 200) -> Response {
+fn form_page(id: Int?, form: NameForm, problem: Str? = none, status: u16 = 200) -> Response {
   title = if id is none { "Add an ordinance" } else { "Correct an ordinance's name" }
   action: Href = if id is some(known) { "/ordinances/{known}" } else { "/ordinances" }
   count_field: Html = if form.renamed_count is some(count) {
@@ -63,7 +64,7 @@ fn form_page(id: Int?, form: HeadingForm, problem: Str? = none, status: u16 = 20
   )
 }
 
-fn add(clerk: Clerk, edit tx: Tx, form: HeadingForm) -> Response {
+fn add(clerk: Clerk, edit tx: Tx, form: NameForm) -> Response {
   id = ordinances.add(edit tx, clerk, form.read()) catch failure {
     return form_page(none, form, forms.refusal(failure), failure.status)
   }
@@ -74,10 +75,11 @@ fn add(clerk: Clerk, edit tx: Tx, form: HeadingForm) -> Response {
 fn edit_page(_: Clerk, edit tx: Tx, id: Int) -> Response {
   ordinance = ordinances.find(edit tx, id)
   renamed_count = ordinances.count_renamings(edit tx, ordinance)
-  form_page(id, HeadingForm { code: ordinance.code, title: ordinance.title, renamed_count })
+  Name { code, title } = ordinance.name
+  form_page(id, NameForm { code, title, renamed_count })
 }
 
-fn rename(clerk: Clerk, edit tx: Tx, id: Int, form: HeadingForm) -> Response {
+fn rename(clerk: Clerk, edit tx: Tx, id: Int, form: NameForm) -> Response {
   ordinance = ordinances.find(edit tx, id)
   ordinances.rename(edit tx, clerk, ordinance, form.read(), form.renamed_count) catch failure {
     if failure.client_code() != ordinances.stale_name_code {
@@ -86,8 +88,8 @@ fn rename(clerk: Clerk, edit tx: Tx, id: Int, form: HeadingForm) -> Response {
 
     // Only the form that tells the clerk the present name gets the present count.
     renamed_count = ordinances.count_renamings(edit tx, ordinance)
-    problem = "This ordinance was renamed after you opened the form, so nothing was saved. The name is now “{ordinance.name()}”. Check what you typed, and save it again."
-    return form_page(id, HeadingForm { ..form, renamed_count }, problem, failure.status)
+    problem = "This ordinance was renamed after you opened the form, so nothing was saved. The name is now “{ordinance.name.text()}”. Check what you typed, and save it again."
+    return form_page(id, NameForm { ..form, renamed_count }, problem, failure.status)
   }
 
   http.redirect("/ordinances/{id}")

@@ -209,16 +209,16 @@ test "saving the name that it has succeeds, even if an older build let in a code
 // ## A model of renaming
 
 // There are few names, so that one is often taken, saved again or brought back.
-data Name { code: NameCode, title: NameTitle }
+data ModelName { code: NameCode, title: NameTitle }
 type NameCode = a | b | c
 type NameTitle = noise | dogs
 
-fn Name.text(self) -> Text { "{@code} {@title}" }
+fn ModelName.text(self) -> Text { "{@code} {@title}" }
 
 type Who = ann | bob
 type Place = Int where 0 <= it <= 1  // which of the two ordinances
 
-type Action = open | save(Name) | save_blank | post_by_script(Name)
+type Action = open | save(ModelName) | save_blank | post_by_script(ModelName)
 data Step { by: Who, place: Place, action: Action }
 type Steps = List<Step> where 12 <= it.size <= 30  // A few steps seldom overtake a form.
 
@@ -226,12 +226,12 @@ type Steps = List<Step> where 12 <= it.size <= 30  // A few steps seldom overtak
 data Form { page: Reply, is_stale: Bool = false }
 
 // An ordinance's name, the rows that its record should have, and each clerk's form for it.
-data Named { name: Name, rows: List<Text>, forms: List<Form> }
+data Named { name: ModelName, rows: List<Text>, forms: List<Form> }
 
 data Town { clerks: List<TestClient>, ordinances: List<Named> = [] }
 
 // Gives the next ordinance a name that the steps can use, and has each clerk open its form.
-fn Town.begin_with(edit self, was: Str, name: Name) {
+fn Town.begin_with(edit self, was: Str, name: ModelName) {
   id = @ordinances.size + 1
   expect rename_by_script(@clerks[0], name.code.name, name.title.name, id).status() == 303
   forms = @clerks.map(clerk => Form { page: open_form(clerk, id) })
@@ -239,7 +239,7 @@ fn Town.begin_with(edit self, was: Str, name: Name) {
 }
 
 // Returns the status that saving this name should get.
-fn Town.save(edit self, by: Who, place: Place, name: Name, is_stale: Bool) -> Int {
+fn Town.save(edit self, by: Who, place: Place, name: ModelName, is_stale: Bool) -> Int {
   is_taken = name.code == @ordinances[1 - place].name.code
   edit named = @ordinances[place]
   if name == named.name { return 303 }
@@ -290,8 +290,8 @@ fn compare_with_model(steps: [Step]) {
   with_server([misspelled], () => {
     before = figures()
     var town = Town { clerks: Who.all.map(who => add_clerk(who.name)) }
-    town.begin_with("8.04 Noize", Name { code: :a, title: :noise })
-    town.begin_with("9 Weeds", Name { code: :b, title: :dogs })
+    town.begin_with("8.04 Noize", ModelName { code: :a, title: :noise })
+    town.begin_with("9 Weeds", ModelName { code: :b, title: :dogs })
     for step in steps {
       town.take_step(step)
       for place, named in town.ordinances {
@@ -309,14 +309,14 @@ test "no renaming is lost or edited, and none changes a price or an edition" (st
 }
 
 test "a form stays overtaken after a bad entry, and after the old name is brought back" {
-  (first, second) = (Name { code: :a, title: :noise }, Name { code: :a, title: :dogs })
+  (first, second) = (ModelName { code: :a, title: :noise }, ModelName { code: :a, title: :dogs })
   compare_with_model([
     Step { by: :ann, place: 0, action: :save(second) },
     Step { by: :ann, place: 0, action: :post_by_script(first) },
     Step { by: :bob, place: 0, action: :save_blank },
-    Step { by: :bob, place: 0, action: :save(Name { code: each(:b, :c), title: :noise }) },
-    Step { by: :bob, place: 0, action: :save(Name { code: :b, title: :noise }) },
-    Step { by: :bob, place: 0, action: :save(Name { code: :c, title: :noise }) },
+    Step { by: :bob, place: 0, action: :save(ModelName { code: each(:b, :c), title: :noise }) },
+    Step { by: :bob, place: 0, action: :save(ModelName { code: :b, title: :noise }) },
+    Step { by: :bob, place: 0, action: :save(ModelName { code: :c, title: :noise }) },
   ])
 }
 

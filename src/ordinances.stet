@@ -12,12 +12,10 @@ import ./accounts { Clerk }
 import ./history { Schedule }
 import ./money { Cents }
 import ./names
+import ./ordinance_names { Name, code_order }
 import ./record { Change, Record, is_edition }
 
-// `code` is how the town cites it, such as "8.04.010".
-pub data Ordinance is Row { id: Int, code: Text, title: Text }
-
-pub fn Ordinance.name(self) -> Text { "{@code} {@title}" }
+pub data Ordinance is Row { id: Int, name: Name }
 
 type Ordinances {}
 Ordinances is tables.Shared { name = "ordinance" }
@@ -32,23 +30,8 @@ Renamings is tables.Shared { name = "renaming" }
 // that was added first comes first.
 pub fn list() -> List<Ordinance> {
   db.all<Ordinance>("select * from {Ordinances.rows()} order by id")
-    .sorted_by(each => code_order(each.code))
+    .sorted_by(each => code_order(each.name.code))
 }
-
-// Splits a code into its numbers and its other characters. A number sorts by its length first,
-// without the zeros that pad it.
-fn code_order(code: Str) -> List<(Int, List<u8>)> {
-  names.key(code).bytes.chunks_by(byte => byte.is_digit()).map(run => {
-    if not run[0].is_digit() { return (Int.max_value(), copy run) }
-    digits = run[run.skip(0, "0")..]
-    (digits.size, copy digits)
-  })
-}
-
-expect ["10.1", "9.10", "b-1", "9.2", "A-2", "9.2a"].sorted_by(code => code_order(code))
-  == ["9.2", "9.2a", "9.10", "10.1", "A-2", "b-1"]
-
-expect code_order("§\u{a0}2") < code_order("§ 10")
 
 // Fails with 404 if there's none.
 pub fn find(edit tx: Tx, id: Int) -> Ordinance {
@@ -121,8 +104,11 @@ pub fn entries_of(edit tx: Tx, ordinance: Ordinance) -> List<Entry> {
   })
 }
 
-// A change of an ordinance's code or title. It isn't an entry, and makes no edition.
-pub data Renaming is Row {
+// A change of an ordinance's name. It isn't an entry, and makes no edition.
+pub data Renaming { old_name: Name, new_name: Name, stamp: Stamp }
+
+// A Renaming, as its columns hold it. A row can't have two fields of one record type.
+data RenamingRow is Row {
   old_code: Text,
   old_title: Text,
   new_code: Text,
@@ -130,11 +116,22 @@ pub data Renaming is Row {
   stamp: Stamp,
 }
 
+fn RenamingRow.renaming(take self) -> Renaming {
+  Renaming {
+    old_name: Name { code: @old_code, title: @old_title },
+    new_name: Name { code: @new_code, title: @new_title },
+    stamp: @stamp,
+  }
+}
+
 // They're oldest first.
 pub fn renamings_of(edit tx: Tx, ordinance: Ordinance) -> List<Renaming> {
-  tx.all<Renaming>(
+  rows = tx.all<RenamingRow>(
     "select * from {Renamings.rows()} where ordinance_id = {ordinance.id} order by number"
   )
+  var renamings = List<Renaming>()
+  for row in take rows { renamings.push(row.renaming()) }
+  renamings
 }
 
 // None is ever edited or removed, so the same count means that the name hasn't changed.
@@ -146,19 +143,16 @@ pub fn count_renamings(edit tx: Tx, ordinance: Ordinance) -> Int {
 
 // ## Changes
 
-// What a clerk calls an ordinance.
-pub data Heading is Row { code: Text, title: Text }
-
 // An ordinance, with its entries and renamings by their numbers. They're changed together under one
 // lock.
 data Group {
-  heading: Heading? = none,
+  name: Name? = none,
   entries: Map<Int, EntryRow> = Map(),
-  renamings: Map<Int, Renaming> = Map(),
+  renamings: Map<Int, RenamingRow> = Map(),
 }
 
 fn Group.tables(edit self, edit group: db_group.Tables) {
-  group.row("ordinance (id)", edit @heading)
+  group.row("ordinance (id)", edit @name)
   group.rows("entry (ordinance_id, number)", edit @entries)
   group.rows("renaming (ordinance_id, number)", edit @renamings)
 }
@@ -205,7 +199,7 @@ pub fn update(edit tx: Tx, _: Clerk, id: Int, change: pure fn(edit Group) fails 
     }
 
     // An ordinance is never removed.
-    claim if succeeds and (old group).heading is not none { group.heading is not none }
+    claim if succeeds and (old group).name is not none { group.name is not none }
 
     // A renaming is never edited or removed.
     claim every number: Int {
@@ -217,7 +211,7 @@ pub fn update(edit tx: Tx, _: Clerk, id: Int, change: pure fn(edit Group) fails 
     // A change of name adds one renaming, which has both names, and nothing else adds any.
     claim if succeeds {
       spec count = (old group).renamings.size
-      if (old group).heading is some(was) and group.heading is some(now) and was != now {
+      if (old group).name is some(was) and group.name is some(now) and was != now {
         group.renamings.size == count + 1
           and group.renamings.get(count + 1) is some(added)
           and (added.old_code, added.old_title) == (was.code, was.title)
@@ -228,21 +222,21 @@ pub fn update(edit tx: Tx, _: Clerk, id: Int, change: pure fn(edit Group) fails 
     }
 
     // A new table won't compile until it's listed here. Decide what its rules are then.
-    Group { heading: _, entries: _, renamings: _ } = group
+    Group { name: _, entries: _, renamings: _ } = group
     change(edit group)
   })
 }
 
 // Returns the new ordinance's id.
-pub fn add(edit tx: Tx, clerk: Clerk, heading: Heading) -> Int {
+pub fn add(edit tx: Tx, clerk: Clerk, name: Name) -> Int {
   id = db_group.next_id(edit tx, "ordinance (id)")
-  if is_code_taken(edit tx, id, heading.code) { fail code_taken() }
+  if is_code_taken(edit tx, id, name.code) { fail code_taken() }
   update(edit tx, clerk, id, group => {
     // Naming an ordinance changes no price.
     claim identical(group.entries, (old group).entries)
 
-    if group.heading is not none { panic("no ordinance has a new id") }
-    group.heading = heading
+    if group.name is not none { panic("no ordinance has a new id") }
+    group.name = name
   })
 
   id
@@ -250,14 +244,8 @@ pub fn add(edit tx: Tx, clerk: Clerk, heading: Heading) -> Int {
 
 // `renamed_count` is how many renamings it had when the clerk last saw its name, or none for a
 // script. Saving the name that it already has changes nothing.
-pub fn rename(
-  edit tx: Tx,
-  clerk: Clerk,
-  ordinance: Ordinance,
-  heading: Heading,
-  renamed_count: Int?,
-) {
-  is_taken = is_code_taken(edit tx, ordinance.id, heading.code)
+pub fn rename(edit tx: Tx, clerk: Clerk, ordinance: Ordinance, name: Name, renamed_count: Int?) {
+  is_taken = is_code_taken(edit tx, ordinance.id, name.code)
   stamp = stamp_for(edit tx, clerk)
   update(edit tx, clerk, ordinance.id, group => {
     // Renaming an ordinance changes no price.
@@ -265,27 +253,27 @@ pub fn rename(
 
     // It leaves the name that was asked for, and never undoes a renaming that the clerk hasn't
     // seen.
-    claim if succeeds { group.heading == some(heading) }
+    claim if succeeds { group.name == some(name) }
     claim if renamed_count is some(count) and count != (old group).renamings.size {
-      group.heading == (old group).heading
+      group.name == (old group).name
     }
 
-    was = group.heading else panic("an ordinance is never removed")
-    if was == heading { return }
+    was = group.name else panic("an ordinance is never removed")
+    if was == name { return }
     if renamed_count is some(count) and count != group.renamings.size {
       fail error.conflict(code: stale_name_code)
     }
 
     if is_taken { fail code_taken() }
-    maps.insert(edit group.renamings, group.renamings.size + 1, Renaming {
+    maps.insert(edit group.renamings, group.renamings.size + 1, RenamingRow {
       old_code: was.code,
       old_title: was.title,
-      new_code: heading.code,
-      new_title: heading.title,
+      new_code: name.code,
+      new_title: name.title,
       stamp,
     })
 
-    group.heading = heading
+    group.name = name
   })
 }
 

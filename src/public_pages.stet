@@ -33,7 +33,7 @@ fn ordinance_table(listed: [Ordinance]) -> Html {
 }
 
 fn ordinance_row(ordinance: Ordinance) -> Html {
-  "<tr><td>{ordinance.code}</td><td><a href='/ordinances/{ordinance.id}'>{ordinance.title}</a></td></tr>"
+  "<tr><td>{ordinance.name.code}</td><td><a href='/ordinances/{ordinance.id}'>{ordinance.name.title}</a></td></tr>"
 }
 
 data PageQuery { days: Text = "", edition: Text? = none, again: Text? = none }
@@ -78,7 +78,7 @@ fn show_ordinance(visitor: IfSignedIn<Text>, edit tx: Tx, id: Int, query: PageQu
     <p><a href="/ordinances/{id}/record">Read the record of every change and edition</a></p>
     {calculation}
     """
-  layout.respond(ordinance.name(), content, status)
+  layout.respond(ordinance.name.text(), content, status)
 }
 
 // What a clerk can do to each schedule that stands, by its first day.

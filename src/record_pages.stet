@@ -46,7 +46,7 @@ fn show_record(visitor: IfSignedIn<Text>, edit tx: Tx, id: Int) -> Response {
   renamings = ordinances.renamings_of(edit tx, ordinance)
   shows_clerks = visitor.caller is not none
   content: Html = """
-    <p>For <a href="/ordinances/{id}">{ordinance.name()}</a></p>
+    <p>For <a href="/ordinances/{id}">{ordinance.name.text()}</a></p>
     {entry_table(id, entries, shows_clerks)}
     <p><a href="/ordinances/{id}/record.csv">Download this record as a sheet (CSV)</a></p>
     {renaming_table(renamings, shows_clerks)}
@@ -93,8 +93,8 @@ fn renaming_table(renamings: [Renaming], shows_clerks: Bool) -> Html {
 fn renaming_row(renaming: Renaming, shows_clerks: Bool) -> Html {
   clerk: Html = if shows_clerks { clerk_cell(renaming.stamp) } else { "" }
   """
-    <tr>{time_cell(renaming.stamp)}<td class="name">{renaming.old_code} {renaming.old_title}</td>
-    <td class="name">{renaming.new_code} {renaming.new_title}</td>{clerk}</tr>
+    <tr>{time_cell(renaming.stamp)}<td class="name">{renaming.old_name.text()}</td>
+    <td class="name">{renaming.new_name.text()}</td>{clerk}</tr>
     """
 }
 
@@ -135,7 +135,7 @@ fn download_record(_: Anyone, edit tx: Tx, id: Int) -> Response {
   sheet.write_header<SheetRow>()
   for entry in ordinances.entries_of(edit tx, ordinance) {
     sheet.write_record(SheetRow {
-      ordinance: ordinance.name(),
+      ordinance: ordinance.name.text(),
       entry: entry.number,
       time_utc: time_of(entry.stamp),
       kind: kind_of(entry).name,
@@ -151,5 +151,5 @@ fn download_record(_: Anyone, edit tx: Tx, id: Int) -> Response {
     }
   }
 
-  sheets.download("ordinance-{ordinance.code}-record.csv", sheet)
+  sheets.download("ordinance-{ordinance.name.code}-record.csv", sheet)
 }

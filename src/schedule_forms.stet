@@ -270,7 +270,7 @@ fn form_page(
 }
 
 fn subject(ordinance: Ordinance, purpose: Purpose) -> Html {
-  link: Html = "<p>For <a href='/ordinances/{ordinance.id}'>{ordinance.name()}</a></p>"
+  link: Html = "<p>For <a href='/ordinances/{ordinance.id}'>{ordinance.name.text()}</a></p>"
   standing = purpose.replaced() else return link
   "{link}<p>The schedule now is {history_view.describe(standing.schedule)}.</p>"
 }
