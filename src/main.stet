@@ -24,8 +24,8 @@ import ./schedule_forms
 // Apart from the library's own, every write is a clerk's, and keeps the rules in ordinances.stet.
 claim never uses Db.write except [ordinances.update]
 
-// So the schedules change only by `publish`, which is proved to add one entry to the record.
-claim never uses ordinances.update except [ordinances.add, ordinances.rename, ordinances.publish]
+// So the schedules change only by `add_entry`, which is proved to add one entry to the record.
+claim never uses ordinances.update except [ordinances.add, ordinances.rename, ordinances.add_entry]
 
 fn add_routes(edit router: http.Router<Text>) {
   // A visitor can sign in, and do nothing else that saves. So nobody can sign themselves up.

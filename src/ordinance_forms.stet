@@ -82,7 +82,7 @@ fn edit_page(_: Clerk, edit tx: Tx, id: Int) -> Response {
 fn rename(clerk: Clerk, edit tx: Tx, id: Int, form: NameForm) -> Response {
   ordinance = ordinances.find(edit tx, id)
   ordinances.rename(edit tx, clerk, ordinance, form.read(), form.renamed_count) catch failure {
-    if failure.client_code() != ordinances.stale_name_code {
+    if not ordinances.is_stale_name(failure) {
       return form_page(id, form, forms.refusal(failure), failure.status)
     }
 

@@ -260,9 +260,7 @@ pub fn rename(edit tx: Tx, clerk: Clerk, ordinance: Ordinance, name: Name, renam
 
     was = group.name else panic("an ordinance is never removed")
     if was == name { return }
-    if renamed_count is some(count) and count != group.renamings.size {
-      fail error.conflict(code: stale_name_code)
-    }
+    if renamed_count is some(count) and count != group.renamings.size { fail stale_name() }
 
     if is_taken { fail code_taken() }
     maps.insert(edit group.renamings, group.renamings.size + 1, RenamingRow {
@@ -277,7 +275,12 @@ pub fn rename(edit tx: Tx, clerk: Clerk, ordinance: Ordinance, name: Name, renam
   })
 }
 
-pub const stale_name_code = "stale_name"
+fn stale_name() -> error.Error { error.conflict(code: "stale_name") }
+
+// Whether `rename` failed because another renaming had overtaken the clerk's form.
+pub fn is_stale_name(failure: error.Error) -> Bool {
+  failure.client_code() == stale_name().client_code()
+}
 
 // The unique index knows less than `names.key` does. It's this read of every code that keeps two
 // clerks from taking one at once, since transactions are serializable.
@@ -293,9 +296,10 @@ fn code_taken() -> error.Error { error.conflict("Another ordinance has that code
 pub data Proposal { change: Change, reason: Text? }
   where (reason is none) == (change.replaces is none)
 
-// Adds one entry to the record. `reviewed_count` is how many it had when the clerk reviewed this
-// one. None is ever edited or removed, so the same count means the same record.
-pub fn publish(
+// Publishes, corrects or withdraws a schedule. `reviewed_count` is how many entries the record had
+// when the clerk reviewed this one. None is ever edited or removed, so the same count means the
+// same record.
+pub fn add_entry(
   edit tx: Tx,
   clerk: Clerk,
   ordinance: Ordinance,
@@ -342,6 +346,18 @@ spec fn is_current(reviewed_count: Int?, record: Record) -> Bool {
   reviewed_count is none or reviewed_count == some(record.changes.size)
 }
 
+fn stale_review() -> error.Error {
+  error.conflict(
+    "A schedule was published, corrected or withdrawn while you reviewed this, so nothing was saved. Check the history again.",
+    code: "stale_review",
+  )
+}
+
+// Whether `add_entry` failed because another entry had overtaken the clerk's review.
+pub fn is_stale_review(failure: error.Error) -> Bool {
+  failure.client_code() == stale_review().client_code()
+}
+
 // The time is the database's, so that copies of the server whose clocks differ can't put entries
 // out of order.
 fn stamp_for(edit tx: Tx, clerk: Clerk) -> Stamp {
@@ -350,13 +366,4 @@ fn stamp_for(edit tx: Tx, clerk: Clerk) -> Stamp {
     from {members_sql.member_names()} member where member.id = {clerk.id}
     """)
     else fail error.new(401, "Your account has been removed.")
-}
-
-pub const stale_code = "stale_review"
-
-fn stale_review() -> error.Error {
-  error.conflict(
-    "A schedule was published, corrected or withdrawn while you reviewed this, so nothing was saved. Check the history again.",
-    code: stale_code,
-  )
 }

@@ -216,7 +216,7 @@ fn take_step(
   form: ScheduleForm,
 ) -> Response {
   // Only the review's last button saves, and it saves the form's proposal under this ordinance.
-  claim before ordinances.publish(_, _, target, proposal, reviewed_count) {
+  claim before ordinances.add_entry(_, _, target, proposal, reviewed_count) {
     form.step is :publish
       and target == ordinance
       and ScheduleForm.read(form, purpose) returned proposal
@@ -228,8 +228,8 @@ fn take_step(
     :review => review_page(ordinance, ordinances.record_of(edit tx, ordinance), purpose, form)
     :publish => {
       proposal = form.read(purpose)
-      ordinances.publish(edit tx, clerk, ordinance, proposal, form.reviewed_count) catch failure {
-        if failure.client_code() != ordinances.stale_code { fail failure }
+      ordinances.add_entry(edit tx, clerk, ordinance, proposal, form.reviewed_count) catch failure {
+        if not ordinances.is_stale_review(failure) { fail failure }
         record = ordinances.record_of(edit tx, ordinance)
         problem = failure.public_message()
         return review_page(ordinance, record, purpose, form, problem, failure.status)
@@ -298,7 +298,7 @@ fn review_page(
   problem: Str? = none,
   status: u16 = 200,
 ) -> Response {
-  // This is the history that `ordinances.publish` is proved to leave.
+  // This is the history that `ordinances.add_entry` is proved to leave.
   claim before history_view.render(shown, _) {
     any ScheduleForm.read(given, aim) returned proposal {
       given == form
