@@ -189,8 +189,8 @@ fn expected_notices(fines: [Fine], days: [Int]) -> List<Text> {
   ["{early.size.with_noun("day", "days")}. No schedule was in force on {dates(early)}."]
 }
 
-// A review promises a fine for just the days on which it will be in force.
-fn expected_promise(fines: [Fine], added: Fine) -> Text {
+// A review gives a new fine's cost for just the days on which it will be in force.
+fn expected_cost(fines: [Fine], added: Fine) -> Text {
   own = List.filled_by(calendar.size, day => day).filter(day => in_force(fines, day) == added)
   last = own.last() else panic("a fine is in force on its own date")
   through = if fines.last() == added { "" } else { " through {calendar[last]}" }
@@ -281,7 +281,7 @@ fn compare_with_model(proposed: [Fine], entries: [Entry]) {
       } else {
         published.push(fine)
         expect table_rows(review.body) == expected_history(fines_of(published, fine.ordinance))
-        expect words(review).contains(expected_promise(fines_of(published, fine.ordinance), fine))
+        expect words(review).contains(expected_cost(fines_of(published, fine.ordinance), fine))
         expect press_publish(clerk, review).header("location") == "/ordinances/{fine.ordinance}"
       }
 

@@ -21,33 +21,65 @@ import ./record { Change, Record }
 import ./typed_days
 
 pub fn add_routes(edit router: http.Router<Text>) {
-  router.query("GET /ordinances/:id/schedules/new", new_schedule)
-  router.change("POST /ordinances/:id/schedules", submit_schedule)
-  router.query("GET /ordinances/:id/schedules/:number/correct", new_correction)
-  router.change("POST /ordinances/:id/schedules/:number/correct", submit_correction)
-  router.query("GET /ordinances/:id/schedules/:number/withdraw", new_withdrawal)
-  router.change("POST /ordinances/:id/schedules/:number/withdraw", submit_withdrawal)
+  router.query(
+    "GET /ordinances/:id/schedules/new",
+    (_: Clerk, edit tx: Tx, id: Int) => open_form(edit tx, id, :add),
+  )
+  router.query(
+    "GET /ordinances/:id/schedules/:number/correct",
+    (_: Clerk, edit tx: Tx, id: Int, number: Int) => open_form(edit tx, id, :correct(number)),
+  )
+  router.query(
+    "GET /ordinances/:id/schedules/:number/withdraw",
+    (_: Clerk, edit tx: Tx, id: Int, number: Int) => open_form(edit tx, id, :withdraw(number)),
+  )
+
+  router.change(
+    "POST /ordinances/:id/schedules",
+    (clerk: Clerk, edit tx: Tx, id: Int, form: ScheduleForm) => {
+      submit(edit tx, clerk, id, :add, form)
+    },
+  )
+  router.change(
+    "POST /ordinances/:id/schedules/:number/correct",
+    (clerk: Clerk, edit tx: Tx, id: Int, number: Int, form: ScheduleForm) => {
+      submit(edit tx, clerk, id, :correct(number), form)
+    },
+  )
+  router.change(
+    "POST /ordinances/:id/schedules/:number/withdraw",
+    (clerk: Clerk, edit tx: Tx, id: Int, number: Int, form: ScheduleForm) => {
+      submit(edit tx, clerk, id, :withdraw(number), form)
+    },
+  )
 }
 
 // ## What a form is for
 
-// A schedule that stands, with the number of the entry that published it.
-data Standing { number: Int, schedule: Schedule }
+// A schedule goes by the number of the entry that published it.
+type Purpose = add | correct(number: Int) | withdraw(number: Int)
 
-type Purpose = add | correct(Standing) | withdraw(Standing)
+// A form's purpose, with its ordinance and the schedule that it would correct or withdraw.
+data Subject { purpose: Purpose, ordinance: Ordinance, replaced: Schedule? }
 
-fn Purpose.replaced(self) -> Standing? {
-  match self {
+// This comes before a form is read, since no form can mend a schedule that no longer stands.
+fn Subject.find(edit tx: Tx, id: Int, purpose: Purpose) -> Subject {
+  ordinance = ordinances.find(edit tx, id)
+  replaced: Schedule? = match purpose {
     :add => none
-    :correct(standing) | :withdraw(standing) => standing
+    :correct(number) | :withdraw(number) =>
+      ordinances.record_of(edit tx, ordinance).standing_schedule(number)
   }
+
+  Subject { purpose, ordinance, replaced }
 }
 
-fn Purpose.path(self, ordinance: Ordinance) -> Href {
-  match self {
-    :add => "/ordinances/{ordinance.id}/schedules"
-    :correct(standing) => "/ordinances/{ordinance.id}/schedules/{standing.number}/correct"
-    :withdraw(standing) => "/ordinances/{ordinance.id}/schedules/{standing.number}/withdraw"
+// Where its form is posted.
+fn Subject.path(self) -> Href {
+  match @purpose {
+    :add => "/ordinances/{@ordinance.id}/schedules"
+    :correct(number) => "/ordinances/{@ordinance.id}/schedules/{number}/correct"
+    :withdraw(number) => "/ordinances/{@ordinance.id}/schedules/{number}/withdraw"
   }
 }
 
@@ -61,11 +93,6 @@ fn Purpose.wording(self) -> Wording {
   }
 
   Wording { form_title, review_title, button }
-}
-
-// This comes before a form is read, since no form can mend a schedule that no longer stands.
-fn find_standing(edit tx: Tx, ordinance: Ordinance, number: Int) -> Standing {
-  Standing { number, schedule: ordinances.record_of(edit tx, ordinance).standing_schedule(number) }
 }
 
 // ## Reading a form
@@ -92,12 +119,12 @@ fn ScheduleForm.of(schedule: Schedule) -> ScheduleForm {
 fn ScheduleForm.read(self, purpose: Purpose) -> Proposal {
   match purpose {
     :add => Proposal { change: Change { schedule: @read_schedule() }, reason: none }
-    :correct(standing) => Proposal {
-      change: Change { replaces: standing.number, schedule: @read_schedule() },
+    :correct(number) => Proposal {
+      change: Change { replaces: number, schedule: @read_schedule() },
       reason: read_reason(@reason),
     }
-    :withdraw(standing) => Proposal {
-      change: Change { replaces: standing.number },
+    :withdraw(number) => Proposal {
+      change: Change { replaces: number },
       reason: read_reason(@reason),
     }
   }
@@ -153,114 +180,66 @@ fn read_reason(typed: Str) -> Text {
 
 // ## The steps
 
-fn new_schedule(_: Clerk, edit tx: Tx, id: Int) -> Response {
-  form_page(ordinances.find(edit tx, id), :add, ScheduleForm {})
+fn open_form(edit tx: Tx, id: Int, purpose: Purpose) -> Response {
+  subject = Subject.find(edit tx, id, purpose)
+  form = subject.replaced.map(schedule => ScheduleForm.of(schedule)) else ScheduleForm {}
+  form_page(subject, form)
 }
 
-fn submit_schedule(clerk: Clerk, edit tx: Tx, id: Int, form: ScheduleForm) -> Response {
-  submit(edit tx, clerk, ordinances.find(edit tx, id), :add, form)
-}
-
-fn new_correction(_: Clerk, edit tx: Tx, id: Int, number: Int) -> Response {
-  ordinance = ordinances.find(edit tx, id)
-  standing = find_standing(edit tx, ordinance, number)
-  form_page(ordinance, :correct(standing), ScheduleForm.of(standing.schedule))
-}
-
-fn submit_correction(
-  clerk: Clerk,
-  edit tx: Tx,
-  id: Int,
-  number: Int,
-  form: ScheduleForm,
-) -> Response {
-  ordinance = ordinances.find(edit tx, id)
-  standing = find_standing(edit tx, ordinance, number)
-  submit(edit tx, clerk, ordinance, :correct(standing), form)
-}
-
-fn new_withdrawal(_: Clerk, edit tx: Tx, id: Int, number: Int) -> Response {
-  ordinance = ordinances.find(edit tx, id)
-  form_page(ordinance, :withdraw(find_standing(edit tx, ordinance, number)), ScheduleForm {})
-}
-
-fn submit_withdrawal(
-  clerk: Clerk,
-  edit tx: Tx,
-  id: Int,
-  number: Int,
-  form: ScheduleForm,
-) -> Response {
-  ordinance = ordinances.find(edit tx, id)
-  standing = find_standing(edit tx, ordinance, number)
-  submit(edit tx, clerk, ordinance, :withdraw(standing), form)
-}
-
-fn submit(
-  edit tx: Tx,
-  clerk: Clerk,
-  ordinance: Ordinance,
-  purpose: Purpose,
-  form: ScheduleForm,
-) -> Response {
-  take_step(edit tx, clerk, ordinance, purpose, form) catch failure {
-    form_page(ordinance, purpose, form, forms.refusal(failure), failure.status)
-  }
-}
-
-fn take_step(
-  edit tx: Tx,
-  clerk: Clerk,
-  ordinance: Ordinance,
-  purpose: Purpose,
-  form: ScheduleForm,
-) -> Response {
+fn submit(edit tx: Tx, clerk: Clerk, id: Int, purpose: Purpose, form: ScheduleForm) -> Response {
   // Only the review's last button saves, and it saves the form's proposal under this ordinance.
-  claim before ordinances.add_entry(_, _, target, proposal, reviewed_count) {
+  claim before ordinances.add_entry(_, _, ordinance, proposal, reviewed_count) {
     form.step is :publish
-      and target == ordinance
+      and ordinances.find(_, id) returned ordinance
       and ScheduleForm.read(form, purpose) returned proposal
       and reviewed_count == form.reviewed_count
   }
 
-  match form.step {
-    :revise => form_page(ordinance, purpose, form)
-    :review => review_page(ordinance, ordinances.record_of(edit tx, ordinance), purpose, form)
-    :publish => {
-      proposal = form.read(purpose)
-      ordinances.add_entry(edit tx, clerk, ordinance, proposal, form.reviewed_count) catch failure {
-        if not ordinances.is_stale_review(failure) { fail failure }
-        record = ordinances.record_of(edit tx, ordinance)
-        problem = failure.public_message()
-        return review_page(ordinance, record, purpose, form, problem, failure.status)
-      }
-
-      http.redirect("/ordinances/{ordinance.id}")
+  subject = Subject.find(edit tx, id, purpose)
+  {
+    match form.step {
+      :revise => form_page(subject, form)
+      :review => review_page(subject, ordinances.record_of(edit tx, subject.ordinance), form)
+      :publish => save(edit tx, clerk, subject, form)
     }
+  } catch failure {
+    form_page(subject, form, forms.refusal(failure), failure.status)
   }
+}
+
+// A clerk whose review has been overtaken gets it again, for the record as it is now.
+fn save(edit tx: Tx, clerk: Clerk, subject: Subject, form: ScheduleForm) -> Response {
+  Subject { purpose, ordinance, .. } = subject
+  proposal = form.read(purpose)
+  ordinances.add_entry(edit tx, clerk, ordinance, proposal, form.reviewed_count) catch failure {
+    if not ordinances.is_stale_review(failure) { fail failure }
+    record = ordinances.record_of(edit tx, ordinance)
+    return review_page(subject, record, form, failure.public_message(), failure.status)
+  }
+
+  http.redirect("/ordinances/{ordinance.id}")
 }
 
 // ## The pages
 
 fn form_page(
-  ordinance: Ordinance,
-  purpose: Purpose,
+  subject: Subject,
   form: ScheduleForm,
   problem: Str? = none,
   status: u16 = 200,
 ) -> Response {
-  fields: Html = match purpose {
+  fields: Html = match subject.purpose {
     :add => schedule_fields(form)
     :correct(_) => "{schedule_fields(form)}{reason_field(form)}"
     :withdraw(_) => reason_field(form)
   }
 
   layout.respond(
-    purpose.wording().form_title,
+    subject.purpose.wording().form_title,
     """
-      {subject(ordinance, purpose)}
+      {introduce(subject)}
       {forms.alert(problem)}
-      <form method="post" action="{purpose.path(ordinance)}">
+      <form method="post" action="{subject.path()}">
       {fields}
       <button>Review</button>
       </form>
@@ -269,10 +248,11 @@ fn form_page(
   )
 }
 
-fn subject(ordinance: Ordinance, purpose: Purpose) -> Html {
+fn introduce(subject: Subject) -> Html {
+  ordinance = subject.ordinance
   link: Html = "<p>For <a href='/ordinances/{ordinance.id}'>{ordinance.name.text()}</a></p>"
-  standing = purpose.replaced() else return link
-  "{link}<p>The schedule now is {history_view.describe(standing.schedule)}.</p>"
+  replaced = subject.replaced else return link
+  "{link}<p>The schedule now is {history_view.describe(replaced)}.</p>"
 }
 
 fn schedule_fields(form: ScheduleForm) -> Html {
@@ -291,9 +271,8 @@ fn reason_field(form: ScheduleForm) -> Html {
 }
 
 fn review_page(
-  ordinance: Ordinance,
+  subject: Subject,
   record: Record,
-  purpose: Purpose,
   form: ScheduleForm,
   problem: Str? = none,
   status: u16 = 200,
@@ -302,17 +281,17 @@ fn review_page(
   claim before history_view.render(shown, _) {
     any ScheduleForm.read(given, aim) returned proposal {
       given == form
-        and aim == purpose
+        and aim == subject.purpose
         and record.history_after(proposal.change) returns proposed
         and proposed == shown
     }
   }
 
-  Proposal { change, reason } = form.read(purpose)
+  Proposal { change, reason } = form.read(subject.purpose)
   proposed = record.history_after(change)
   runs = price_changes.between(record.history(record.latest()), proposed)
-  new_price: Html = if change.replaces is none and change.schedule is some(added) {
-    promise(proposed, added)
+  cost: Html = if subject.purpose is :add and change.schedule is some(added) {
+    new_schedule_cost(proposed, added)
   } else {
     ""
   }
@@ -323,17 +302,17 @@ fn review_page(
     ""
   }
 
-  Wording { review_title, button, .. } = purpose.wording()
+  Wording { review_title, button, .. } = subject.purpose.wording()
   layout.respond(
     review_title,
     """
-      {subject(ordinance, purpose)}
+      {introduce(subject)}
       {forms.alert(problem)}
-      {new_price}{changed_prices(runs)}
+      {cost}{changed_prices(runs)}
       <h2>The history as it will be</h2>
       {history_view.render(proposed)}
       {public_reason}
-      <form method="post" action="{purpose.path(ordinance)}">
+      <form method="post" action="{subject.path()}">
       <input type="hidden" name="effective_on" value="{form.effective_on}">
       <input type="hidden" name="fine" value="{form.fine}">
       <input type="hidden" name="cap" value="{form.cap}">
@@ -349,10 +328,10 @@ fn review_page(
 
 fn changed_prices(runs: [Run]) -> Html {
   if runs.is_empty() { return "<p class='alert'>No day's price changes.</p>" }
-  "<h2>Prices that change</h2><ul class='alert'>{runs.map(run_item)}</ul>"
+  "<h2>Prices that change</h2><ul class='alert'>{runs.map(run_sentence)}</ul>"
 }
 
-fn run_item(run: Run) -> Html {
+fn run_sentence(run: Run) -> Html {
   dates = if run.span.last == days.latest {
     "From {Date.from_day_number(run.span.first)} on"
   } else {
@@ -364,7 +343,7 @@ fn run_item(run: Run) -> Html {
 
 fn show_price(cents: Cents?) -> Text { cents.map(known => money.show(known)) else "not priced" }
 
-fn promise(history: History, added: Schedule) -> Html {
+fn new_schedule_cost(history: History, added: Schedule) -> Html {
   """
     <p class="alert">From {dates_in_force(history, added)}, each day will cost
     <strong>{money.show(added.daily_cents())}</strong>.
