@@ -145,6 +145,6 @@ Whichever program asks, the database also refuses to update or delete an entry, 
 - **Clerks publishing, correcting and withdrawing at the same time,** a review that's been overtaken, and a form that's sent twice.
 - **Signing in and managing clerks,** including that a refused sign-in's page doesn't tell who has an account, and that no new account's name looks like another's, even if they're added at once.
 - **Which admin may remove which.** src/clerks.tests compares generated restarts, additions and removals with a model. It also tests that the newest admin stays, that a removal changes no schedule, and that someone who is removed saves nothing, even by a post that's under way. test/admins.sh starts four copies at once, each with its own admin.
-- **Size.** test/largest.sh runs the built server on the largest fine from 1600 to 9999, and on 1,000 schedules with 2,000 separate days. test/longest_record.sh runs it on 3,000 entries with the longest reasons and 1,000 renamings with the longest names. test/most_rows.sh runs it on 3,000 schedules with 2,900 dates or 1,280 ranges that overlap, and on 6,000 schedules with 2,900 dates and eight callers. src/calculator.tests holds the calculator to a fifth of a request's time, counted in steps, on generated lists of that size.
+- **Size.** test/largest.sh runs the built server on the largest fine from 1600 to 9999, and on 1,000 schedules with 2,000 separate days. test/longest_record.sh runs it on 3,000 entries with the longest reasons and 1,000 renamings with the longest names. test/most_items.sh runs it on 3,000 schedules with 2,900 dates or 1,280 ranges that overlap, and on 6,000 schedules with 2,900 dates and eight callers. src/calculator.tests holds the calculator to a fifth of a request's time, counted in steps, on generated lists of that size.
 
 NOTES.md has the rules that must always hold, and the smaller ones.

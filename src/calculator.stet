@@ -25,7 +25,7 @@ pub fn render(
     }
   }
 
-  // The second table has a row for each thing that was typed, and they add up to that same price.
+  // The second table has each item that was typed, and they add up to that same price.
   claim before item_table(items, shown) {
     any typed_days.read(given) returned spans {
       given == typed
@@ -174,7 +174,8 @@ fn item_row(number: Int, item: Item) -> Html {
     """
 }
 
-// An amount that leaves out some of its row's days says so, since it may be copied into a decision.
+// An amount that leaves out some of its item's days says so, since it may be copied into a
+// decision.
 fn item_amount(item: Item) -> Html {
   (unpriced, repeated) = (item.unpriced.count(), item.charged_earlier())
   unpriced_note = left_out_note(unpriced, "not priced")

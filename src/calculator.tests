@@ -37,7 +37,7 @@ test "the page reports days before the first schedule, and never totals them as 
   })
 }
 
-test "a bad entry is named, and nothing is priced" {
+test "a bad item is named, and nothing is priced" {
   with_server([backdated], () => {
     reply = calculate("2026-02-01\n</textarea><b>")
     expect reply.status() == 400 and reply.body.contains("“&lt;/textarea&gt;&lt;b&gt;”")
@@ -67,12 +67,12 @@ test "publishing a schedule changes totals from its date, and none before" {
 
 // ## By date or range
 
-// The table's rows, and then its total.
+// The table's items, and then its total.
 fn items_in(page: Reply) -> List<Text> {
   table_rows(page.body.cut_text("<h3>By date or range</h3>").1 else "")
 }
 
-test "a day that's typed again is charged in its first row, and the link keeps every row" {
+test "a day that's typed again is charged in its first item, and the link keeps every item" {
   with_server([two_schedules], () => {
     page = calculate("2027-03-01 to 2027-03-02\n2027-02-27 to 2027-03-03\n2027-03-01;2027-03-01")
     expect items_in(page) == [
@@ -87,7 +87,7 @@ test "a day that's typed again is charged in its first row, and the link keeps e
   })
 }
 
-test "a row's days before the first schedule are reported, and never counted as zero" {
+test "an item's days before the first schedule are reported, and never counted as zero" {
   with_server([two_schedules], () => {
     expect items_in(calculate("2026-12-31, 2026-12-30 to 2027-01-01, 2026-12-31 to 2027-01-01"))
       == [
@@ -110,7 +110,7 @@ test "a row's days before the first schedule are reported, and never counted as 
 // One hearing's citations, and their amounts in edition 2.
 const citations = "2027-04-02\r\n2027-02-27 to 2027-03-03\r\n2027-01-10 to 2027-01-12"
 
-const first_rows: List<Text> = [
+const first_items: List<Text> = [
   "1|2027-04-02|1|$75.00",
   "2|2027-02-27 to 2027-03-03|5|$325.00",
   "3|2027-01-10 to 2027-01-12|3|$150.00",
@@ -120,7 +120,7 @@ const first_rows: List<Text> = [
 test "each citation has its own amount, in the order typed" {
   with_server([two_schedules], () => {
     page = calculate(citations)
-    expect items_in(page) == first_rows
+    expect items_in(page) == first_items
     expect table_rows(between(page.body, "Price a violation", "By date or range")[0]) == [
       "2027-01-01|2027-01-10 to 2027-01-12, 2027-02-27 to 2027-02-28|5|$50.00|$250.00",
       "2027-03-01|2027-03-01 to 2027-03-03, 2027-04-02|4|$75.00 capped from $100.00|$300.00",
@@ -155,7 +155,7 @@ test "each citation's amount is from the page's edition" {
     kept = citation_in(calculate(citations))
     expect correct(signed_in("admin"), 2, "2027-03-01", "100", "60").status() == 303
     cited = anonymous().get(kept)
-    expect items_in(cited) == first_rows
+    expect items_in(cited) == first_items
     expect words(cited).ends_with(
       "Total $550.00 For the same days, the latest edition has a total of $490.00, with 0 days not priced."
     )
@@ -300,7 +300,7 @@ const more_schedules: Sql = """
   select 1, number, date '2026-12-31' + number, 1000 from generate_series(3001, 6001) number
   """
 
-test "2,000 dates each get a row, on an ordinance with 3,000 schedules" {
+test "2,000 dates are each an item, on an ordinance with 3,000 schedules" {
   with_server([a_schedule_a_day], () => {
     start = date("2027-01-01").day_number()
     dates = List.filled_by(2000, at => Date.from_day_number(start + 2 * (1999 - at)).text())

@@ -1,5 +1,5 @@
-// What each of the dates or ranges that were typed adds to the total. A day is charged only once,
-// so one that's in several of them is charged in the first.
+// What each item adds to the total. An item is a date or a range that was typed. A day is charged
+// only once, so one that's in several items is charged in the first.
 import ./days { Day, Days, Span, covers }
 import ./history { History, Schedule }
 import ./pricing { is_too_early, owed, price_on, stretch_from }
@@ -30,7 +30,7 @@ pub fn items(history: History, entered: [Span]) -> List<Item> {
   spec schedules = history.schedules
   claim never panics
 
-  // There's one for each date or range, in the order typed.
+  // They're the items that were typed, in that order.
   claim result.map(item => item.span) == entered
   claim every at in 0..result.size { is_right(result[at], schedules, entered[..at]) }
 

@@ -308,7 +308,7 @@ test "no renaming is lost or edited, and none changes a price or an edition" (st
   compare_with_model(steps)
 }
 
-test "a form stays overtaken after a bad entry, and after the old name is brought back" {
+test "a form stays overtaken after a bad name, and after the old name is brought back" {
   (first, second) = (ModelName { code: :a, title: :noise }, ModelName { code: :a, title: :dogs })
   compare_with_model([
     Step { by: :ann, place: 0, action: :save(second) },

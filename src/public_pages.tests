@@ -148,12 +148,12 @@ fn expected_breakdown(fines: [Fine], days: [Int]) -> List<Text> {
   rows
 }
 
-// The table "By date or range", where a priced day is charged in the first row that has it.
-fn expected_items(fines: [Fine], entries: [Entry]) -> List<Text> {
-  if entries.size < 2 { return [] }
+// The table "By date or range", where a priced day is charged in the first item that has it.
+fn expected_items(fines: [Fine], items: [Item]) -> List<Text> {
+  if items.size < 2 { return [] }
   var rows = List<Text>(), total: Int? = none
-  for at, entry in entries {
-    (own, above) = (days_in([entry]), days_in(entries[..at]))
+  for at, item in items {
+    (own, above) = (days_in([item]), days_in(items[..at]))
     priced = own.filter(day => in_force(fines, day) is not none)
     charges =
       priced.filter(day => not above.has(day)).filter_map(day => in_force(fines, day)?.charged())
@@ -170,7 +170,7 @@ fn expected_items(fines: [Fine], entries: [Entry]) -> List<Text> {
     if not charges.is_empty() { total = (total else 0) + charges.sum() }
   }
 
-  is_whole = days_in(entries).all(day => in_force(fines, day) is not none)
+  is_whole = days_in(items).all(day => in_force(fines, day) is not none)
   rows.push(match total {
     none => "Total|not priced"
     some(cents) => "Total{if is_whole { "" } else { " for the priced days only" }}|{dollars(cents)}"
@@ -212,42 +212,42 @@ fn expected_sheet(fines: [Fine], id: Int) -> List<Text> {
 
 // What a visitor types: a range if the days differ, and then one of the separators.
 type Separator = line | comma | semicolon
-data Entry { one_end: Day, other_end: Day, separator: Separator = :line }
+data Item { one_end: Day, other_end: Day, separator: Separator = :line }
 
-fn Entry.first(self) -> Int { min(@one_end, @other_end) }
-fn Entry.last(self) -> Int { max(@one_end, @other_end) }
+fn Item.first(self) -> Int { min(@one_end, @other_end) }
+fn Item.last(self) -> Int { max(@one_end, @other_end) }
 
-fn Entry.typed(self) -> Text {
+fn Item.typed(self) -> Text {
   end = if @first() == @last() { "" } else { " to {calendar[@last()]}" }
   "{calendar[@first()]}{end}{["\r\n", ", ", ";"][Int(@separator)]}"
 }
 
-fn days_in(entries: [Entry]) -> List<Int> {
+fn days_in(items: [Item]) -> List<Int> {
   var days = List<Int>()
   for day in 0..calendar.size {
-    if entries.any(entry => entry.first() <= day <= entry.last()) { days.push(day) }
+    if items.any(item => item.first() <= day <= item.last()) { days.push(day) }
   }
 
   days
 }
 
-fn price_page(id: Int, entries: [Entry], edition: Str) -> Reply {
-  typed = entries.map(entry => entry.typed()).join("")
+fn price_page(id: Int, items: [Item], edition: Str) -> Reply {
+  typed = items.map(item => item.typed()).join("")
   anonymous().get("/ordinances/{id}?{edition}&days={typed.percent_encode()}")
 }
 
 // `edition` is the part of an address that names one, and is empty for the latest.
-fn check_ordinance(id: Int, fines: [Fine], entries: [Entry], edition: Str = "") {
-  (days, page) = (days_in(entries), price_page(id, entries, edition))
+fn check_ordinance(id: Int, fines: [Fine], items: [Item], edition: Str = "") {
+  (days, page) = (days_in(items), price_page(id, items, edition))
   expect page.status() == 200 and page.contains("<h1>{id} Rule</h1>")
   (history, calculation) = page.body.cut_text("Price a violation")
   expect table_rows(history) == expected_history(fines)
   expect between(history, "Days before ", " ")
     == fines.first_items(1).map(fine => copy calendar[fine.from])
-  (breakdown, items) = (calculation else "").cut_text("By date or range")
+  (breakdown, by_item) = (calculation else "").cut_text("By date or range")
   expect table_rows(breakdown) == expected_breakdown(fines, days)
-  expect (items is not none) == (entries.size >= 2)
-  expect table_rows(items else "") == expected_items(fines, entries)
+  expect (by_item is not none) == (items.size >= 2)
+  expect table_rows(by_item else "") == expected_items(fines, items)
   expect between(words(page), "Not priced: ", " That doesn't") == expected_notices(fines, days)
   expect page.contains("There's no total")
     == (not days.is_empty() and days.all(day => in_force(fines, day) is none))
@@ -266,7 +266,7 @@ fn ask_for_review(clerk: TestClient, fine: Fine) -> Reply {
 }
 
 // Reviews and publishes each fine in turn, and looks at every ordinance after each.
-fn compare_with_model(proposed: [Fine], entries: [Entry]) {
+fn compare_with_model(proposed: [Fine], items: [Item]) {
   with_server(() => {
     clerk = signed_in("admin")
     for id in 1..=3 {
@@ -285,16 +285,16 @@ fn compare_with_model(proposed: [Fine], entries: [Entry]) {
         expect press_publish(clerk, review).header("location") == "/ordinances/{fine.ordinance}"
       }
 
-      for id in 1..=3 { check_ordinance(id, fines_of(published, id), entries) }
+      for id in 1..=3 { check_ordinance(id, fines_of(published, id), items) }
     }
   })
 }
 
 type Fines = List<Fine> where 1 <= it.size <= 10
-type Entries = List<Entry> where it.size <= 5
+type Items = List<Item> where it.size <= 5
 
-test "the pages and the sheets agree with a model" (proposed: Fines, entries: Entries) {
-  compare_with_model(proposed, entries)
+test "the pages and the sheets agree with a model" (proposed: Fines, items: Items) {
+  compare_with_model(proposed, items)
 }
 
 test "one ordinance's schedules never price another's days, or take its dates" {
@@ -308,8 +308,8 @@ test "one ordinance's schedules never price another's days, or take its dates" {
   ]
 
   compare_with_model(proposed, [
-    Entry { one_end: 5, other_end: 7 },
-    Entry { one_end: 0, other_end: 3 },
+    Item { one_end: 5, other_end: 7 },
+    Item { one_end: 0, other_end: 3 },
   ])
 }
 
@@ -422,12 +422,12 @@ fn Book.take_step(edit self, clerk: TestClient, id: Int, pick: Pick?, added: Fin
   expect press_publish(clerk, review).header("location") == "/ordinances/{id}"
 }
 
-fn Book.check(self, id: Int, entries: [Entry]) {
-  (latest, days) = (by_date(@standing()), days_in(entries))
+fn Book.check(self, id: Int, items: [Item]) {
+  (latest, days) = (by_date(@standing()), days_in(items))
   for number, edition in @editions {
-    check_ordinance(id, by_date(edition), entries, "edition={number}")
+    check_ordinance(id, by_date(edition), items, "edition={number}")
     if days.is_empty() { continue }
-    page = price_page(id, entries, "edition={number}")
+    page = price_page(id, items, "edition={number}")
     expect between(words(page), "the latest edition has ", "\n")
       == if number == @editions.size - 1 { [] } else { [expected_comparison(latest, days)] }
     expect table_rows(anonymous().get(citation_in(page)).body) == table_rows(page.body)
@@ -443,9 +443,9 @@ fn Book.check(self, id: Int, entries: [Entry]) {
 }
 
 // Looks at an ordinance's latest edition after each step, and at every edition at the end.
-fn compare_editions_with_model(steps: [Step], entries: [Entry]) {
+fn compare_editions_with_model(steps: [Step], items: [Item]) {
   with_server(() => {
-    (clerk, every_day) = (signed_in("admin"), [Entry { one_end: 0, other_end: 7 }])
+    (clerk, every_day) = (signed_in("admin"), [Item { one_end: 0, other_end: 7 }])
     var books = List.filled(3, Book {})
     for id in 1..=3 {
       expect clerk.post("/ordinances", "code={id}&title=Rule", :form).status() == 303
@@ -466,12 +466,12 @@ fn compare_editions_with_model(steps: [Step], entries: [Entry]) {
       check_ordinance(id, by_date(books[id - 1].standing()), every_day)
     }
 
-    for at, book in books { book.check(at + 1, entries) }
+    for at, book in books { book.check(at + 1, items) }
   })
 }
 
-test "reviews, records and every edition agree with a model" (steps: Steps, entries: Entries) {
-  compare_editions_with_model(steps, entries)
+test "reviews, records and every edition agree with a model" (steps: Steps, items: Items) {
+  compare_editions_with_model(steps, items)
 }
 
 test "a schedule that's moved past others changes only its own days, and no other ordinance's" {
@@ -487,5 +487,5 @@ test "a schedule that's moved past others changes only its own days, and no othe
     :withdraw(1, 1),
   ]
 
-  compare_editions_with_model(steps, [Entry { one_end: 0, other_end: 7 }])
+  compare_editions_with_model(steps, [Item { one_end: 0, other_end: 7 }])
 }

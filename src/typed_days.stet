@@ -1,42 +1,43 @@
-// Reads the days that a visitor types. An entry is a date, or two with "to" between them.
+// Reads the days that a visitor types, as a list of items. An item is a date, or a range, which is
+// two dates with "to" between them.
 import time { Date }
 import unicode
 import ./days { Span }
 
-pub type BadEntry = unreadable(Text) | backwards(Text)
+pub type BadItem = unreadable(Text) | backwards(Text)
 
-pub fn BadEntry.advice(self) -> Text {
+pub fn BadItem.advice(self) -> Text {
   match self {
-    :unreadable(entry) =>
-      "“{entry}” isn't a date like 2027-03-01, or a range like 2027-03-01 to 2027-03-14."
-    :backwards(entry) => "“{entry}” ends before it starts."
+    :unreadable(item) =>
+      "“{item}” isn't a date like 2027-03-01, or a range like 2027-03-01 to 2027-03-14."
+    :backwards(item) => "“{item}” ends before it starts."
   }
 }
 
 const separators = ascii_set("\r\n,;")
 
-// One bad entry fails them all, since a total that left it out would look right.
+// One bad item fails them all, since a total that left it out would look right.
 pub fn read(typed: Str) -> List<Span> {
-  // No entry is skipped.
+  // No item is skipped.
   claim if succeeds {
     result.size == typed.split_in(separators).count(piece => not unicode.trim(piece).is_empty())
   }
 
   var spans = List<Span>()
   for piece in typed.split_in(separators) {
-    entry = unicode.trim(piece)
-    if not entry.is_empty() { spans.push(read_entry(entry)) }
+    item = unicode.trim(piece)
+    if not item.is_empty() { spans.push(read_item(item)) }
   }
 
   spans
 }
 
-fn read_entry(entry: Str) -> Span {
-  lowered = entry.lower_ascii()
+fn read_item(item: Str) -> Span {
+  lowered = item.lower_ascii()
   (start, end) = lowered.cut_text("to")
-  first = Date.parse(unicode.trim(start)) else fail BadEntry.unreadable(entry)
-  last = Date.parse(unicode.trim(end else start)) else fail BadEntry.unreadable(entry)
-  if last < first { fail BadEntry.backwards(entry) }
+  first = Date.parse(unicode.trim(start)) else fail BadItem.unreadable(item)
+  last = Date.parse(unicode.trim(end else start)) else fail BadItem.unreadable(item)
+  if last < first { fail BadItem.backwards(item) }
   Span { first: first.day_number(), last: last.day_number() }
 }
 

@@ -1,6 +1,6 @@
 import ./helpers/values { span }
 
-test "entries are split by lines, commas and semicolons" {
+test "items are split by lines, commas and semicolons" {
   expect read(" 2024-02-29\r\n\r\n2027-03-01 To\u{a0}2027-03-14,2020-01-01;") == [
     span("2024-02-29", "2024-02-29"),
     span("2027-03-01", "2027-03-14"),
@@ -10,8 +10,8 @@ test "entries are split by lines, commas and semicolons" {
   expect read(" \n,").is_empty()
 }
 
-test "an entry that could mean several things is refused" {
-  entry = each(
+test "an item that could mean several things is refused" {
+  item = each(
     "2027-02-29",
     "3/1/2027",
     "2027-3-1",
@@ -21,10 +21,10 @@ test "an entry that could mean several things is refused" {
     "2027-03-01 to 2027-03-02 to 2027-03-03",
   )
 
-  expect read("2027-01-01\n{entry}") fails BadEntry.unreadable(_)
+  expect read("2027-01-01\n{item}") fails BadItem.unreadable(_)
 }
 
-expect read("2027-03-02 to 2027-03-01") fails BadEntry.backwards(_)
+expect read("2027-03-02 to 2027-03-01") fails BadItem.backwards(_)
 
 // The calendar's rules, written out so that the test doesn't share the library's.
 fn is_leap(year: Int) -> Bool { year % 4 == 0 and (year % 100 != 0 or year % 400 == 0) }
@@ -44,7 +44,7 @@ test "a date is read if the calendar has it, and a range counts both of its ends
         expect read(typed).map(each => each.last - each.first + 1)
           == [lengths[..month - 1].sum() + day]
       } else {
-        expect read(typed) fails BadEntry.unreadable(_)
+        expect read(typed) fails BadItem.unreadable(_)
       }
     }
   }

@@ -7,7 +7,7 @@ start_server
 
 item_table() { sed -n '/By date or range/,/<\/table>/p' "$1"; }
 
-# check DAYS ROWS TOTAL prices the days in an earlier edition, and follows the link to cite.
+# check DAYS ITEMS TOTAL prices the days in an earlier edition, and follows the link to cite.
 check() {
   get "$URL/ordinances/1?edition=3000&days=$1" > page.html
   follow_citation page.html 3000 > cited.html
