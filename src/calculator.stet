@@ -7,14 +7,15 @@ import ./history_view
 import ./itemized { Item }
 import ./money
 import ./pricing { Line, Price }
+import ./record { Record }
 import ./typed_days
 
 // Returns the form with the price of what was typed, if anything was, and the page's status.
-// `latest` is none if `edition` is the latest, and `is_again` is whether the address has `again`.
+// `edition` is one of the record's, and `is_again` is whether the address has `again`.
 pub fn render(
   ordinance_id: Int,
+  record: Record,
   edition: Edition,
-  latest: Edition?,
   typed: Str,
   is_again: Bool,
 ) -> (Html, u16) {
@@ -46,7 +47,7 @@ pub fn render(
     item_table(itemized.items(edition.history, entered), price)
   }
 
-  comparison: Html = if latest is some(newer) { latest_total(newer, entered) } else { "" }
+  comparison: Html = if edition.is_latest { "" } else { latest_total(record, entered) }
   outcome: Html = """
     <p>This price is from edition {edition.number}. To cite it, use this
     <a href="{citation(ordinance_id, edition, entered)}">link to the same days in edition {edition.number}</a>,
@@ -63,8 +64,8 @@ fn citation(ordinance_id: Int, edition: Edition, entered: [Span]) -> Text {
   "/ordinances/{ordinance_id}?edition={edition.number}&days={listed}"
 }
 
-fn latest_total(latest: Edition, entered: [Span]) -> Html {
-  price = pricing.price(latest.history, entered)
+fn latest_total(record: Record, entered: [Span]) -> Html {
+  price = pricing.price(record.history(record.latest()), entered)
   total = if price.total_cents is some(cents) {
     "a total of {money.show(cents)}{if price.unpriced.is_empty() { "" } else { " for the priced days only" }}"
   } else {

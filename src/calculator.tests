@@ -9,7 +9,8 @@ import ./helpers/pages { between, citation_in, table_rows, words }
 import ./helpers/requests { calculate, correct, publish, signed_in, withdraw }
 import ./helpers/server { with_server }
 import ./helpers/values { date }
-import ./history { History, Schedule }
+import ./history { Schedule }
+import ./record { Change }
 
 with scenarios
 with Keys, KeyChecks = FakeKeys.with_keys([("DATABASE_URL", "".bytes)])
@@ -336,7 +337,7 @@ type Spacing = Int where 1 <= it <= 3
 // date.
 fn price_in_good_time(shape: Shape) {
   start = date("2027-01-01").day_number()
-  schedules = List.filled_by(6000, at => Schedule {
+  schedules = List.filled_by(6001, at => Schedule {
     effective_on: Date.from_day_number(start + at * shape.days_per_schedule),
     fine_cents: at,
     cap_cents: none,
@@ -347,10 +348,10 @@ fn price_in_good_time(shape: Shape) {
     Span { first, last: first + shape.length + at * shape.growth }
   }))
 
-  edition = Edition { number: 6000, is_named: true, history: History { schedules } }
-  latest = Edition { ..edition, number: 6001 }
+  record = Record { changes: schedules.map(schedule => Change { schedule }) }
+  edition = editions.choose(record, "6000")
   (page, status) = tasks.isolated(limits: tasks.Limits { cpu: :total(50ms) }, () => {
-    render(1, edition, latest, typed, is_again: false)
+    render(1, record, edition, typed, is_again: false)
   })
 
   expect status == 200 and page.text().contains("<td>2900</td>")

@@ -6,6 +6,7 @@ import ./record { Record }
 pub data Edition {
   number: Int,
   is_named: Bool,  // whether the address gave the number
+  is_latest: Bool,
   history: History,
 }
 
@@ -15,7 +16,12 @@ pub fn choose(record: Record, typed: Text?) -> Edition {
   claim if typed is none { succeeds and result.number == record.latest() }
 
   number = if typed is some(digits) { read_number(record, digits) } else { record.latest() }
-  Edition { number, is_named: typed is not none, history: record.history(number) }
+  Edition {
+    number,
+    is_named: typed is not none,
+    is_latest: number == record.latest(),
+    history: record.history(number),
+  }
 }
 
 fn read_number(record: Record, typed: Str) -> Int {

@@ -45,23 +45,14 @@ fn show_ordinance(visitor: IfSignedIn<Text>, edit tx: Tx, id: Int, query: PageQu
   ordinance = ordinances.find(edit tx, id)
   record = ordinances.record_of(edit tx, ordinance)
   edition = editions.choose(record, query.edition)
-  latest: Edition? = if edition.number < record.latest() {
-    editions.choose(record, none)
+
+  // Only the latest edition offers a clerk anything to change.
+  (top, links) = if edition.is_latest {
+    clerk_tools(visitor, id, record)
   } else {
-    none
+    (not_latest_notice(id, edition, record), Map<Int, Html>())
   }
 
-  top = if latest is some(newer) {
-    not_latest_notice(id, edition, newer)
-  } else {
-    for_clerks(visitor, """
-      <a href="/ordinances/{id}/schedules/new">Add a schedule</a>
-      <a href="/ordinances/{id}/edit">Correct its name</a>
-      """)
-  }
-
-  may_change = visitor.caller is not none and latest is none
-  links = if may_change { schedule_links(id, record) } else { Map<Int, Html>() }
   sheet: Href = if edition.is_named {
     "/ordinances/{id}/history.csv?edition={edition.number}"
   } else {
@@ -69,7 +60,7 @@ fn show_ordinance(visitor: IfSignedIn<Text>, edit tx: Tx, id: Int, query: PageQu
   }
 
   (calculation, status) =
-    calculator.render(id, edition, latest, query.days, is_again: query.again is not none)
+    calculator.render(id, record, edition, query.days, is_again: query.again is not none)
   content: Html = """
     {top}
     <h2>Schedules <span class="hint">in edition {edition.number}</span></h2>
@@ -79,6 +70,15 @@ fn show_ordinance(visitor: IfSignedIn<Text>, edit tx: Tx, id: Int, query: PageQu
     {calculation}
     """
   layout.respond(ordinance.name.text(), content, status)
+}
+
+// Returns the links for the top of the page, and those beside its schedules. A visitor gets none.
+fn clerk_tools(visitor: IfSignedIn<Text>, id: Int, record: Record) -> (Html, Map<Int, Html>) {
+  top = for_clerks(visitor, """
+    <a href="/ordinances/{id}/schedules/new">Add a schedule</a>
+    <a href="/ordinances/{id}/edit">Correct its name</a>
+    """)
+  (top, if visitor.caller is none { Map<Int, Html>() } else { schedule_links(id, record) })
 }
 
 // What a clerk can do to each schedule that stands, by its first day.
@@ -94,10 +94,10 @@ fn schedule_links(id: Int, record: Record) -> Map<Int, Html> {
   links
 }
 
-fn not_latest_notice(id: Int, edition: Edition, latest: Edition) -> Html {
+fn not_latest_notice(id: Int, edition: Edition, record: Record) -> Html {
   """
     <p class="alert"><strong>This is edition {edition.number}, which isn't the latest.</strong>
-    <a href="/ordinances/{id}">See the latest, edition {latest.number}</a>.</p>
+    <a href="/ordinances/{id}">See the latest, edition {record.latest()}</a>.</p>
     """
 }
 
