@@ -1,5 +1,6 @@
-// The calculator on an ordinance's page. Its form is a GET, so a price has a link to share.
+// The calculator on an ordinance's page, and how it shows a price.
 import markup
+import ./calculator_form { PageQuery }
 import ./days { Span }
 import ./editions { Edition }
 import ./forms
@@ -11,33 +12,34 @@ import ./record { Record }
 import ./typed_days
 
 // Returns the form with the price of what was typed, if anything was, and the page's status.
-// `edition` is one of the record's, and `is_again` is whether the address has `again`.
+// `edition` is the one of the record's that the query asks for.
 pub fn render(
   ordinance_id: Int,
   record: Record,
   edition: Edition,
-  typed: Str,
-  is_again: Bool,
+  query: PageQuery,
 ) -> (Html, u16) {
   // What's shown is the price of all that was typed, by this edition.
   claim before breakdown(shown) {
     any typed_days.read(given) returned spans {
-      given == typed and shown == pricing.price(edition.history, spans)
+      given == query.days and shown == pricing.price(edition.history, spans)
     }
   }
 
   // The second table has each item that was typed, and they add up to that same price.
   claim before item_table(items, shown) {
     any typed_days.read(given) returned spans {
-      given == typed
+      given == query.days
         and items == itemized.items(edition.history, spans)
         and shown == pricing.price(edition.history, spans)
         and items.sum(item => item.cents else 0) == (shown.total_cents else 0)
     }
   }
 
-  form = days_form(edition, typed, is_again)
-  entered = typed_days.read(typed) catch bad { return ("{form}{forms.alert(bad.advice())}", 400) }
+  form = calculator_form.render(edition, query)
+  entered = typed_days.read(query.days) catch bad {
+    return ("{form}{forms.alert(bad.advice())}", 400)
+  }
 
   if entered.is_empty() { return (form, 200) }
   price = pricing.price(edition.history, entered)
@@ -48,20 +50,14 @@ pub fn render(
   }
 
   comparison: Html = if edition.is_latest { "" } else { latest_total(record, entered) }
+  link = calculator_form.citation(ordinance_id, edition, entered)
   outcome: Html = """
     <p>This price is from edition {edition.number}. To cite it, use this
-    <a href="{citation(ordinance_id, edition, entered)}">link to the same days in edition {edition.number}</a>,
+    <a href="{link}">link to the same days in edition {edition.number}</a>,
     whose price never changes.</p>
     {unpriced_notice(price)}{breakdown(price)}{by_item}{comparison}
     """
   ("{form}{outcome}", 200)
-}
-
-// Dates, commas and plus signs need no escaping. Left as they are, the days take no more room in
-// this address than they did in the form's, which may have been nearly full.
-fn citation(ordinance_id: Int, edition: Edition, entered: [Span]) -> Text {
-  listed = typed_days.show(entered).replace(", ", ",").replace(" ", "+")
-  "/ordinances/{ordinance_id}?edition={edition.number}&days={listed}"
 }
 
 fn latest_total(record: Record, entered: [Span]) -> Html {
@@ -75,33 +71,6 @@ fn latest_total(record: Record, entered: [Span]) -> Html {
   """
     <p class="alert">For the same days, the latest edition has {total},
     with {count_days(price.unpriced.count())} not priced.</p>
-    """
-}
-
-fn days_form(edition: Edition, typed: Str, is_again: Bool) -> Html {
-  edition_field: Html = if edition.is_named {
-    "<input type='hidden' name='edition' value='{edition.number}'>"
-  } else {
-    ""
-  }
-
-  // A browser that's sent to a fragment of the address that it's at only scrolls, and keeps the old
-  // price. So on a page that has days, the form sends `again` just if the page's address lacks it.
-  again_field: Html = if typed.is_empty() or is_again {
-    ""
-  } else {
-    "<input type='hidden' name='again' value='1'>"
-  }
-
-  """
-    <h2 id="calculator">Price a violation</h2>
-    <form action="#calculator">{edition_field}{again_field}
-    <label>Days on which it occurred
-    <span class="hint"><br>One on each line, as 2027-03-01 or 2027-03-01 to 2027-03-14.
-    A day counts once, however often it's entered.</span>
-    <textarea name="days" rows="5" required>{typed}</textarea></label>
-    <button>Calculate</button>
-    </form>
     """
 }
 

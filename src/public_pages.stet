@@ -4,6 +4,7 @@ import server/db { Tx }
 import server/http { Anyone, IfSignedIn, Response }
 import server/verbs { Verbs }
 import ./calculator
+import ./calculator_form { PageQuery }
 import ./editions { Edition }
 import ./history_sheet
 import ./history_view
@@ -36,11 +37,6 @@ fn ordinance_row(ordinance: Ordinance) -> Html {
   "<tr><td>{ordinance.name.code}</td><td><a href='/ordinances/{ordinance.id}'>{ordinance.name.title}</a></td></tr>"
 }
 
-data PageQuery { days: Text = "", edition: Text? = none, again: Text? = none }
-
-// A citation that's cut off after "edition=" mustn't get the latest edition's price.
-PageQuery is http.Query { null_is_none = false }
-
 fn show_ordinance(visitor: IfSignedIn<Text>, edit tx: Tx, id: Int, query: PageQuery) -> Response {
   ordinance = ordinances.find(edit tx, id)
   record = ordinances.record_of(edit tx, ordinance)
@@ -59,8 +55,7 @@ fn show_ordinance(visitor: IfSignedIn<Text>, edit tx: Tx, id: Int, query: PageQu
     "/ordinances/{id}/history.csv"
   }
 
-  (calculation, status) =
-    calculator.render(id, record, edition, query.days, is_again: query.again is not none)
+  (calculation, status) = calculator.render(id, record, edition, query)
   content: Html = """
     {top}
     <h2>Schedules <span class="hint">in edition {edition.number}</span></h2>

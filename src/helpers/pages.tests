@@ -29,3 +29,8 @@ pub fn citation_in(page: Reply) -> Text {
 
 // What a review says about each run of days whose price changes.
 pub fn runs_in(review: Reply) -> List<Text> { between(review.body, "<li>", "</li>") }
+
+// The items in the table "By date or range", and then its total.
+pub fn items_in(page: Reply) -> List<Text> {
+  table_rows(page.body.cut_text("<h3>By date or range</h3>").1 else "")
+}
