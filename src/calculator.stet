@@ -60,16 +60,21 @@ pub fn render(
   ("{form}{outcome}", 200)
 }
 
+// How a total is put: as a label and an amount at the foot of a table, or within a sentence.
+data TotalWording { label: Text, amount: Text, phrase: Text }
+
+fn word_total(price: Price) -> TotalWording {
+  cents = price.total_cents
+    else return TotalWording { label: "Total", amount: "not priced", phrase: "no total" }
+  amount = money.show(cents)
+  only = if price.unpriced.is_empty() { "" } else { " for the priced days only" }
+  TotalWording { label: "Total{only}", amount, phrase: "a total of {amount}{only}" }
+}
+
 fn latest_total(record: Record, entered: [Span]) -> Html {
   price = pricing.price(record.history(record.latest()), entered)
-  total = if price.total_cents is some(cents) {
-    "a total of {money.show(cents)}{if price.unpriced.is_empty() { "" } else { " for the priced days only" }}"
-  } else {
-    "no total"
-  }
-
   """
-    <p class="alert">For the same days, the latest edition has {total},
+    <p class="alert">For the same days, the latest edition has {word_total(price).phrase},
     with {count_days(price.unpriced.count())} not priced.</p>
     """
 }
@@ -84,24 +89,24 @@ fn unpriced_notice(price: Price) -> Html {
 }
 
 fn breakdown(price: Price) -> Html {
-  total = price.total_cents else return "<p>There's no total, since no day could be priced.</p>"
+  if price.total_cents is none {
+    return "<p>There's no total, since no day could be priced.</p>"
+  }
+
+  total = word_total(price)
   priced_days = price.lines.sum(line => line.days.count())
   """
     <div class="wide"><table>
     <thead><tr><th>Schedule of</th><th>Dates</th><th class="amount">Days</th>
     <th class="amount">Per day</th><th class="amount">Amount</th></tr></thead>
-    <tbody>{price.lines.map(row)}</tbody>
-    <tfoot><tr><th colspan="2">{total_label(price)}</th><td class="amount">{priced_days.with_commas()}</td>
-    <td></td><td class="amount">{money.show(total)}</td></tr></tfoot>
+    <tbody>{price.lines.map(line_row)}</tbody>
+    <tfoot><tr><th colspan="2">{total.label}</th><td class="amount">{priced_days.with_commas()}</td>
+    <td></td><td class="amount">{total.amount}</td></tr></tfoot>
     </table></div>
     """
 }
 
-fn total_label(price: Price) -> Str {
-  if price.unpriced.is_empty() { "Total" } else { "Total for the priced days only" }
-}
-
-fn row(line: Line) -> Html {
+fn line_row(line: Line) -> Html {
   schedule = line.period.schedule
   cap_note: Html = if schedule.daily_cents() < schedule.fine_cents {
     "<br><span class='hint'>capped from {money.show(schedule.fine_cents)}</span>"
@@ -119,19 +124,14 @@ fn row(line: Line) -> Html {
 
 fn item_table(items: [Item], price: Price) -> Html {
   rows = List.filled_by(items.size, at => item_row(at + 1, items[at]))
-  (label, total) = if price.total_cents is some(cents) {
-    (total_label(price), money.show(cents))
-  } else {
-    ("Total", "not priced")
-  }
-
+  total = word_total(price)
   """
     <h3>By date or range</h3>
     <div class="wide"><table>
     <thead><tr><th>No.</th><th>Date or range</th><th class="amount">Days</th>
     <th class="amount">Amount</th></tr></thead>
     <tbody>{rows}</tbody>
-    <tfoot><tr><th colspan="3">{label}</th><td class="amount">{total}</td></tr></tfoot>
+    <tfoot><tr><th colspan="3">{total.label}</th><td class="amount">{total.amount}</td></tr></tfoot>
     </table></div>
     """
 }
