@@ -2,7 +2,7 @@
 // only once, so one that's in several items is charged in the first.
 import ./days { Day, Days, Span, covers }
 import ./history { History, Schedule }
-import ./pricing { is_too_early, owed, price_on, stretch_from }
+import ./pricing { is_too_early, owed, owed_stays, price_on, stretch_from }
 
 pub data Item {
   span: Span,
@@ -43,7 +43,7 @@ pub fn items(history: History, entered: [Span]) -> List<Item> {
   unpriced = if too_early is some(span) { uncharged.during(span) } else { Days.of([]) }
   if too_early is some(span) { uncharged.remove(span) }
   var listed = List<Item>()
-  proof none_owed(schedules, entered[..0], days.latest + 1)
+  proof owed_stays(schedules, entered[..0], days.earliest, days.latest + 1)
   for at, span in entered {
     invariant listed.map(item => item.span) == entered[..at]
 
@@ -57,7 +57,10 @@ pub fn items(history: History, entered: [Span]) -> List<Item> {
 
     charged = uncharged.during(span)
     proof owed_adds_up(schedules, entered[..at], charged.spans, entered[..at + 1], days.latest + 1)
-    proof if charged.is_empty() { none_owed(schedules, charged.spans, days.latest + 1) }
+    proof if charged.is_empty() {
+      owed_stays(schedules, charged.spans, days.earliest, days.latest + 1)
+    }
+
     cents: Int? = if charged.is_empty() { none } else { cost(history, charged) }
     listed.push(Item { span, unpriced: unpriced.during(span), charged, cents })
     uncharged.remove(span)
@@ -66,7 +69,7 @@ pub fn items(history: History, entered: [Span]) -> List<Item> {
   proof if every day: Day {
     if covers(entered, day) { is_too_early(schedules, day) }
   } {
-    none_owed(schedules, entered, days.latest + 1)
+    owed_stays(schedules, entered, days.earliest, days.latest + 1)
   }
 
   listed
@@ -110,26 +113,6 @@ fn cost(history: History, charged: Days) -> Int {
 }
 
 // ## Proofs
-
-proof fn none_owed(schedules: [Schedule], spans: [Span], to: Int) {
-  require days.earliest <= to <= days.latest + 1
-  require every day: Day {
-    if covers(spans, day) { is_too_early(schedules, day) }
-  }
-
-  decreases to - days.earliest
-  claim owed(schedules, spans, to) == 0
-
-  if to > days.earliest { none_owed(schedules, spans, to - 1) }
-}
-
-proof fn owed_stays(schedules: [Schedule], spans: [Span], from: Int, to: Int) {
-  require from <= to, every day in from..to { not covers(spans, day) }
-  decreases to - from
-  claim owed(schedules, spans, to) == owed(schedules, spans, from)
-
-  if to > from { owed_stays(schedules, spans, from, to - 1) }
-}
 
 proof fn owed_grows(schedules: [Schedule], spans: [Span], daily_cents: Int, from: Int, to: Int) {
   require days.earliest <= from <= to

@@ -126,7 +126,7 @@ pub fn price(history: History, entered: [Span]) -> Price {
 
   violated = Days.of(entered)
   var lines = List<Line>()
-  proof nothing_owed(schedules, entered, start_of(schedules, 0))
+  proof owed_stays(schedules, entered, days.earliest, start_of(schedules, 0))
   for at, period in history.periods() {
     invariant every line in lines { is_right(line, schedules, entered) }
     invariant lines.sum(line => line.cents) == owed(schedules, entered, start_of(schedules, at))
@@ -200,7 +200,15 @@ pub proof fn earlier_totals_stand(
   require every span in entered { span.last < added.first_day() }
   claim price(after, entered).total_cents == price(before, entered).total_cents
 
-  same_owed(before, after, added, entered, days.latest + 1)
+  prove every day: Day {
+    if covers(entered, day) {
+      schedule_on(after.schedules, day) == schedule_on(before.schedules, day)
+    }
+  } by {
+    if covers(entered, day) { same_schedule_on(before, after, added, day) }
+  }
+
+  owed_by_same_schedules(before, after, entered, days.latest + 1)
 }
 
 // The old schedule was in force on this day, or the new one is.
@@ -276,19 +284,6 @@ proof fn owed_by_same_schedules(before: History, after: History, entered: [Span]
   if to > days.earliest { owed_by_same_schedules(before, after, entered, to - 1) }
 }
 
-proof fn same_owed(before: History, after: History, added: Schedule, entered: [Span], to: Int) {
-  require is_one_more(before, after, added)
-  require every span in entered { span.last < added.first_day() }
-  decreases to - days.earliest
-  claim owed(after.schedules, entered, to) == owed(before.schedules, entered, to)
-
-  if to <= days.earliest { return }
-  same_owed(before, after, added, entered, to - 1)
-
-  // Without this, the search takes most of 20 seconds.
-  if covers(entered, to - 1) { same_schedule_on(before, after, added, to - 1) }
-}
-
 proof fn same_schedule_on(before: History, after: History, added: Schedule, day: Int) {
   require is_one_more(before, after, added), day < added.first_day()
   claim schedule_on(after.schedules, day) == schedule_on(before.schedules, day)
@@ -303,12 +298,14 @@ spec fn start_of(schedules: [Schedule], at: Int) -> Int {
   if schedules.get(at) is some(schedule) { schedule.first_day() } else { days.latest + 1 }
 }
 
-proof fn nothing_owed(schedules: [Schedule], entered: [Span], to: Int) {
-  require is_too_early(schedules, to - 1)
-  decreases to - days.earliest
-  claim owed(schedules, entered, to) == 0
+// Days that weren't entered, or aren't priced, add nothing to what's owed.
+pub proof fn owed_stays(schedules: [Schedule], entered: [Span], from: Int, to: Int) {
+  require from <= to
+  require every day in from..to { not covers(entered, day) or is_too_early(schedules, day) }
+  decreases to - from
+  claim owed(schedules, entered, to) == owed(schedules, entered, from)
 
-  if to > days.earliest { nothing_owed(schedules, entered, to - 1) }
+  if to > from { owed_stays(schedules, entered, from, to - 1) }
 }
 
 // No total is more than the largest fine on every day.
