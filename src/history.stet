@@ -27,6 +27,24 @@ pub fn Schedule.daily_cents(self) -> Cents {
 pub data History { schedules: List<Schedule> }
   where every i in 1..schedules.size { schedules[i - 1].first_day() < schedules[i].first_day() }
 
+// The type compares only neighbors. It follows that each schedule is later than all before it.
+pub proof fn dates_rise(history: History) {
+  spec schedules = history.schedules
+  claim every j in 0..schedules.size {
+    every i in 0..j { schedules[i].first_day() < schedules[j].first_day() }
+  } by {
+    is_earlier(history, i, j)
+  }
+}
+
+proof fn is_earlier(history: History, earlier: Int, later: Int) {
+  require 0 <= earlier < later < history.schedules.size
+  decreases later
+  claim history.schedules[earlier].first_day() < history.schedules[later].first_day()
+
+  if earlier < later - 1 { is_earlier(history, earlier, later - 1) }
+}
+
 // `after` has all that `before` has, and nothing else but `added`.
 pub spec fn is_one_more(before: History, after: History, added: Schedule) -> Bool {
   (every schedule in before.schedules { after.schedules.has(schedule) })
@@ -58,10 +76,7 @@ pub fn History.plus(self, added: Schedule) -> History? {
   if @schedules.any(schedule => schedule.effective_on == added.effective_on) { return none }
 
   // No two dates are the same, so sorting them makes them rise strictly.
-  prove every j in 0..@schedules.size {
-    every i in 0..j { @schedules[i].first_day() < @schedules[j].first_day() }
-  }
-
+  proof dates_rise(self)
   schedules = (@schedules + [added]).sorted_by(schedule => schedule.first_day())
   prove (@schedules + [added]).all_distinct(schedule => schedule.first_day())
   proof permutation_distinct(schedules, @schedules + [added], schedule => schedule.first_day())
@@ -101,11 +116,7 @@ pub proof fn one_in_force(history: History, day: Int) {
     }
   }
 
-  prove every j in 0..history.schedules.size {
-    every i in 0..j {
-      history.schedules[i].first_day() < history.schedules[j].first_day()
-    }
-  }
+  dates_rise(history)
 }
 
 // A schedule, with the days on which it's in force.
@@ -131,21 +142,8 @@ pub fn History.periods(self) -> List<Period> {
   // They don't overlap, and are in order.
   claim days.are_apart(result.map(period => period.span))
 
-  prove every j in 0..@schedules.size {
-    every i in 0..j { @schedules[i].first_day() < @schedules[j].first_day() }
-  } by {
-    dates_rise(self, i, j)
-  }
-
+  proof dates_rise(self)
   List.filled_by(@schedules.size, at => @period_at(at))
-}
-
-pub proof fn dates_rise(history: History, earlier: Int, later: Int) {
-  require 0 <= earlier < later < history.schedules.size
-  decreases later
-  claim history.schedules[earlier].first_day() < history.schedules[later].first_day()
-
-  if earlier < later - 1 { dates_rise(history, earlier, later - 1) }
 }
 
 fn History.period_at(self, at: Int) -> Period {

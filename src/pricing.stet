@@ -172,12 +172,7 @@ pub fn stretch_from(history: History, day: Day) -> Stretch {
       }
     }
   } by {
-    prove every j in 0..schedules.size {
-      every i in 0..j { schedules[i].first_day() < schedules[j].first_day() }
-    } by {
-      dates_rise(history, i, j)
-    }
-
+    dates_rise(history)
     if started > 0 and day <= later { prove is_in_force(schedules, schedules[started - 1], later) }
     one_in_force(history, later)
   }
