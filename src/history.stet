@@ -32,17 +32,7 @@ pub proof fn dates_rise(history: History) {
   spec schedules = history.schedules
   claim every j in 0..schedules.size {
     every i in 0..j { schedules[i].first_day() < schedules[j].first_day() }
-  } by {
-    is_earlier(history, i, j)
   }
-}
-
-proof fn is_earlier(history: History, earlier: Int, later: Int) {
-  require 0 <= earlier < later < history.schedules.size
-  decreases later
-  claim history.schedules[earlier].first_day() < history.schedules[later].first_day()
-
-  if earlier < later - 1 { is_earlier(history, earlier, later - 1) }
 }
 
 // `after` has all that `before` has, and nothing else but `added`.
@@ -78,8 +68,6 @@ pub fn History.plus(self, added: Schedule) -> History? {
   // No two dates are the same, so sorting them makes them rise strictly.
   proof dates_rise(self)
   schedules = (@schedules + [added]).sorted_by(schedule => schedule.first_day())
-  prove (@schedules + [added]).all_distinct(schedule => schedule.first_day())
-  proof permutation_distinct(schedules, @schedules + [added], schedule => schedule.first_day())
   History { schedules }
 }
 

@@ -338,7 +338,6 @@ pub fn add_entry(
     _ = record.history_after(change)
     entry = EntryRow { change: ChangeRow.of(change), stamp, reason }
     maps.insert(edit group.entries, record.latest() + 1, entry)
-    prove if (old group).is_valid() { group.record().changes == record.changes + [change] }
   })
 }
 

@@ -128,10 +128,9 @@ pub fn price(history: History, entered: [Span]) -> Price {
   var lines = List<Line>()
   proof owed_stays(schedules, entered, days.earliest, start_of(schedules, 0))
   for at, period in history.periods() {
+    // The lines so far are right, and come to what's owed before this period.
     invariant every line in lines { is_right(line, schedules, entered) }
     invariant lines.sum(line => line.cents) == owed(schedules, entered, start_of(schedules, at))
-    invariant every line in lines { not line.days.spans.is_empty() }
-    invariant are_oldest_first(lines)
     invariant every line in lines { line.period.schedule.first_day() < start_of(schedules, at) }
     invariant every day: Day {
       if day < start_of(schedules, at) and covers(entered, day) { is_shown(lines, schedules, day) }
