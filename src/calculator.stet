@@ -12,7 +12,7 @@ import ./record { Record }
 import ./typed_days
 
 // Returns the form with the price of what was typed, if anything was, and the page's status.
-// `edition` is the one of the record's that the query asks for.
+// `edition` is the edition of `record` that the query asks for.
 pub fn render(
   ordinance_id: Int,
   record: Record,
